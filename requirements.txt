@@ -1,0 +1,1 @@
+# files: legacy/paged_script.py

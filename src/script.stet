@@ -1,0 +1,21 @@
+// What a script is made of: paragraphs as they're written, and lines and pages as they're issued.
+import ./labels { Label }
+
+// `code` stands for the kind in a paged file. A kind that opens a block has an empty line above it.
+pub table Kind | code: Str | indent: Size | width: Size | opens_block: Bool {
+  heading      | "H"       | 0            | 60          | true
+  omitted      | "O"       | 0            | 60          | true
+  action       | "A"       | 0            | 60          | true
+  speaker      | "N"       | 22           | 38          | true
+  direction    | "D"       | 16           | 25          | false
+  speech       | "S"       | 10           | 35          | false
+}
+
+pub data Paragraph { kind: Kind, text: Text }
+
+// A line or a word of a paragraph. One that continues its paragraph begins with the spaces that
+// come before it, so joining a paragraph's pieces gives its text exactly.
+pub data Piece { kind: Kind, text: Text, continues: Bool = false }
+
+// `revision` is the one that last issued the page. A page whose text was all cut has no lines.
+pub data Page { label: Label, revision: Size, lines: List<Piece> }
