@@ -19,3 +19,8 @@ pub data Piece { kind: Kind, text: Text, continues: Bool = false }
 
 // `revision` is the one that last issued the page. A page whose text was all cut has no lines.
 pub data Page { label: Label, revision: Size, lines: List<Piece> }
+
+// The number of the scene that this paragraph heads, or that it's the notice for.
+pub fn Paragraph.scene_number(self) -> Str? {
+  if @kind is :heading | :omitted { @text.cut(' ').0 } else { none }
+}

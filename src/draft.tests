@@ -1,0 +1,60 @@
+fn parsed(draft: Str) -> List<Text> {
+  parse(draft).map(paragraph => "{paragraph.kind.code} {paragraph.text}")
+}
+
+test "each kind of paragraph" {
+  draft = """
+    # 12A İÇ. KAHVEHANE - GECE
+    Yağmur  yağar.
+
+    @AYŞE
+    (fısıldar)
+    Nerede kaldın?
+    (es) Söyle (lütfen)
+    @ALİ
+    Yolda.
+
+    (Kapı kapanır)
+    """
+
+  expect parsed(draft) == [
+    "H 12A İÇ. KAHVEHANE - GECE",
+    "A Yağmur  yağar.",
+    "N AYŞE",
+    "D (fısıldar)",
+    "S Nerede kaldın?",
+    "S (es) Söyle (lütfen)",
+    "N ALİ",
+    "S Yolda.",
+    "A (Kapı kapanır)",
+  ]
+}
+
+test "a backslash makes a line plain text" {
+  expect parsed("#1\n\\#etiket\n@A\n\\@b\n\\(c)") == ["H 1", "A #etiket", "N A", "S @b", "S (c)"]
+}
+
+test "another editor's way of saving makes no difference" {
+  expect parsed("\u{feff}# 1 DIS\u{327}\r\n\r\n\tx\u{a0} \r\n") == parsed("# 1 DIŞ\nx")
+}
+
+test "each mistake is reported with its line" {
+  expect parse(concat(["#1\n", [0xfe]])) fails Mistake { line_number: 2, problem: :not_utf8 }
+  expect parse("#1\na\tb") fails Mistake { line_number: 2, problem: :unprintable }
+  expect parse("#1\na\x0cb") fails Mistake { line_number: 2, problem: :unprintable }
+  expect parse("\n\n") fails Mistake { line_number: 1, problem: :no_scenes }
+  expect parse("\nx\n#1") fails Mistake { line_number: 2, problem: :outside_scene }
+  expect parse("# İÇ. EV") fails Mistake { line_number: 1, problem: :no_scene_number }
+  expect parse("#1 a\n#2\n#1 b") fails Mistake { line_number: 3, problem: :repeated_scene }
+  expect parse("#1\n{each("#", "@", "\\")}") fails Mistake { line_number: 2, problem: :no_text }
+}
+
+test "a name needs a spoken line" {
+  after_name = each("", "\n(es)", "\n\nx", "\n@B\nx", "\n#2")
+  expect parse("#1\n@A{after_name}") fails Mistake { line_number: 2, problem: :no_speech }
+}
+
+test "any text is read or refused, and never panics" (text: Text) {
+  paragraphs = parse("#1\n{text}") catch _ { return }
+  expect paragraphs.all(paragraph => not paragraph.text.is_empty())
+}
