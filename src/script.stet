@@ -17,6 +17,11 @@ pub data Paragraph { kind: Kind, text: Text }
 // come before it, so joining a paragraph's pieces gives its text exactly.
 pub data Piece { kind: Kind, text: Text, continues: Bool = false }
 
+// The spaces at which a line was wrapped aren't printed.
+pub fn Piece.printed(self) -> Str { @text.trim_start() }
+
+pub fn Piece.opens_block(self) -> Bool { @kind.opens_block and not @continues }
+
 // `revision` is the one that last issued the page. A page whose text was all cut has no lines.
 pub data Page { label: Label, revision: Size, lines: List<Piece> }
 
