@@ -29,3 +29,19 @@ pub data Page { label: Label, revision: Size, lines: List<Piece> }
 pub fn Paragraph.scene_number(self) -> Str? {
   if @kind is :heading | :omitted { @text.cut(' ').0 } else { none }
 }
+
+// The text that these pages have, with each wrapped paragraph joined up again.
+pub fn paragraphs_of(pages: [Page]) -> List<Paragraph> {
+  var paragraphs = List<Paragraph>()
+  for page in pages {
+    for line in page.lines {
+      if line.continues and paragraphs.last() is some(last) and last.kind == line.kind {
+        paragraphs[paragraphs.size - 1].text.add(line.text)
+      } else {
+        paragraphs.push(Paragraph { kind: line.kind, text: line.text })
+      }
+    }
+  }
+
+  paragraphs
+}

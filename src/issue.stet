@@ -1,0 +1,89 @@
+// An issue is what goes out to the crew: some sheets, and the script that they make of the previous
+// one. It can only be made here, by checking the sheets, so whatever proposes them needs no proof.
+import ./labels { Label }
+import ./legacy { OldReader }
+import ./paged_file
+import ./script { Page, Paragraph, Piece, paragraphs_of }
+
+pub type Issue {
+  pub readonly previous: List<Page>,
+  pub readonly draft: List<Paragraph>,
+  pub readonly sheets: List<Page>,
+  pub readonly pages: List<Page>,
+  pub readonly file: Text,  // `pages`, in the paged format
+}
+  claim is_swap(@previous, @sheets, @pages)
+  claim has_text(@pages, @draft)
+  claim every sheet in @sheets { not repeats_page(sheet, @previous) }
+  claim every page in @pages { keeps_names_with_speeches(page.lines) }
+
+pub table FailedCheck | message: Str {
+  wrong_text          | "the assembled script doesn't have the draft's text"
+  needless_sheet      | "a sheet repeats the page that it replaces"
+  stranded_name       | "a speaker's name is parted from the speech"
+  misread             | "the old reader doesn't read the assembled script as it was written"
+}
+
+pub fn Issue.checked(
+  take previous: List<Page>,
+  take draft: List<Paragraph>,
+  take sheets: List<Page>,
+) -> Issue {
+  claim if succeeds {
+    result.previous == old previous and result.draft == old draft
+  }
+
+  claim if succeeds { result.sheets == old sheets }
+  claim if succeeds {
+    any OldReader.read(file) returned pages { file == result.file.bytes and pages == result.pages }
+  }
+
+  pages = swap_in(previous, sheets)
+  if not has_text(pages, draft) { fail FailedCheck.wrong_text }
+  if sheets.any(sheet => repeats_page(sheet, previous)) { fail FailedCheck.needless_sheet }
+  if not pages.all(page => keeps_names_with_speeches(page.lines)) { fail FailedCheck.stranded_name }
+
+  // The reader also refuses a page that's too long or too wide, and two with the same number.
+  file = paged_file.encode(pages)
+  read_back = OldReader.read(file) catch _ { fail FailedCheck.misread }
+  if read_back != pages { fail FailedCheck.misread }
+  Issue { previous, draft, sheets, pages, file }
+}
+
+// What the crew does: each sheet replaces the page that has its number, or else goes in at the
+// place that its number gives. Every other page stays as it is.
+spec fn is_swap(previous: [Page], sheets: [Page], pages: [Page]) -> Bool {
+  every sheet in sheets { pages.has(sheet) }
+    and every page in previous { is_replaced(page, sheets) or pages.has(page) }
+    and every page in pages {
+      sheets.has(page) or (previous.has(page) and not is_replaced(page, sheets))
+    }
+    and every at in 1..pages.size { pages[at - 1].label <= pages[at].label }
+}
+
+spec fn is_replaced(page: Page, sheets: [Page]) -> Bool {
+  any sheet in sheets { sheet.label == page.label }
+}
+
+fn swap_in(previous: [Page], sheets: [Page]) -> List<Page> {
+  claim is_swap(previous, sheets, result)
+
+  replaced = Set<Label>.of(sheets.map(sheet => sheet.label))
+  (previous.filter(page => not replaced.has(page.label)) + sheets).sorted_by(page => page.label)
+}
+
+// Notices are no part of a draft.
+fn has_text(pages: [Page], draft: [Paragraph]) -> Bool {
+  paragraphs_of(pages).filter(paragraph => paragraph.kind is not :omitted) == draft
+}
+
+fn repeats_page(sheet: Page, previous: [Page]) -> Bool {
+  previous.any(page => page.label == sheet.label and page.lines == sheet.lines)
+}
+
+// In a draft, only directions come between a name and its first spoken line.
+fn keeps_names_with_speeches(lines: [Piece]) -> Bool {
+  every at in 0..lines.size {
+    lines[at].kind is not :speaker or lines[at..].any(line => line.kind is :speech)
+  }
+}
