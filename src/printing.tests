@@ -1,0 +1,34 @@
+import ./labels { Label }
+import ./script { Piece }
+
+test "a page has its revision and number at the top, and each kind of line at its indent" {
+  page = Page {
+    label: Label { number: 12, letters: [1] },
+    revision: 3,
+    lines: [
+      Piece { kind: :action, text: " girer.", continues: true },
+      Piece { kind: :speaker, text: "AYŞE" },
+      Piece { kind: :direction, text: "(es)" },
+      Piece { kind: :speech, text: "Gel." },
+      Piece { kind: :omitted, text: "7 OMITTED" },
+    ],
+  }
+
+  expect printed([page]) == """
+    Revision 3                                              12A.
+
+    girer.
+
+                          AYŞE
+                    (es)
+              Gel.
+
+    7 OMITTED
+    \x0c
+    """
+}
+
+test "a blank page says that nothing is missing" {
+  page = Page { label: Label { number: 4 }, revision: 1, lines: [] }
+  expect printed([page]).ends_with(" 4.\n\n(PAGE 4 OMITTED)\n\x0c")
+}
