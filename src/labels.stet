@@ -4,6 +4,7 @@
 // 12aA comes between 12 and 12A.
 const alphabet = "aABCDEFGHIJKLMNOPQRSTUVWXYZ"
 const small_a = 0
+const letter_a = 1
 const letter_z = 26
 
 // Labels are ordered as their pages are.
@@ -17,5 +18,38 @@ pub Label is Shown {
     var text = "{@number}"
     for letter in @letters { text.push(alphabet[letter]) }
     text
+  }
+}
+
+// The label for a new page that goes between these two. There's no `next` at the end of a script.
+pub fn between(previous: Label, next: Label?) -> Label {
+  require if next is some(limit) { previous < limit }
+
+  // The new page has a number of its own, which sorts it into its place.
+  claim previous < result and result.number == previous.number
+  claim if next is some(limit) { result < limit }
+
+  limit = next else return previous.following()
+  if previous.following() < limit { return previous.following() }
+
+  letters = if limit.letters.starts_with(previous.letters) {
+    limit.letters[..limit.letters.size - 1] + [small_a, letter_a]  // 12aA is between 12 and 12A.
+  } else {
+    previous.letters + [letter_a]  // 12AA is between 12A and 12B.
+  }
+
+  prove letters.starts_with(previous.letters) and previous.letters.size < letters.size
+  proof less_past(previous.letters, letters, previous.letters.size)
+  Label { number: previous.number, letters }
+}
+
+// 12 is followed by 12A, 12A by 12B, and 12Z by 12ZA.
+fn Label.following(self) -> Label {
+  claim self < result and result.number == @number
+
+  if @letters.last() is some(last) and last < letter_z {
+    Label { number: @number, letters: @letters[..@letters.size - 1] + [last + 1] }
+  } else {
+    Label { number: @number, letters: @letters + [letter_a] }
   }
 }
