@@ -3,7 +3,7 @@
 import ./labels { Label }
 import ./legacy { OldReader }
 import ./paged_file
-import ./script { Page, Paragraph, Piece, paragraphs_of }
+import ./script { Page, Paragraph, Piece, paragraphs_of, scene_numbers }
 
 pub type Issue {
   pub readonly previous: List<Page>,
@@ -14,11 +14,13 @@ pub type Issue {
 }
   claim is_swap(@previous, @sheets, @pages)
   claim has_text(@pages, @draft)
+  claim marks_cut_scenes(@pages, @previous, @draft)
   claim every sheet in @sheets { not repeats_page(sheet, @previous) }
   claim every page in @pages { keeps_names_with_speeches(page.lines) }
 
 pub table FailedCheck | message: Str {
   wrong_text          | "the assembled script doesn't have the draft's text"
+  wrong_notices       | "the notices don't match the scenes that were cut"
   needless_sheet      | "a sheet repeats the page that it replaces"
   stranded_name       | "a speaker's name is parted from the speech"
   misread             | "the old reader doesn't read the assembled script as it was written"
@@ -40,6 +42,7 @@ pub fn Issue.checked(
 
   pages = swap_in(previous, sheets)
   if not has_text(pages, draft) { fail FailedCheck.wrong_text }
+  if not marks_cut_scenes(pages, previous, draft) { fail FailedCheck.wrong_notices }
   if sheets.any(sheet => repeats_page(sheet, previous)) { fail FailedCheck.needless_sheet }
   if not pages.all(page => keeps_names_with_speeches(page.lines)) { fail FailedCheck.stranded_name }
 
@@ -75,6 +78,12 @@ fn swap_in(previous: [Page], sheets: [Page]) -> List<Page> {
 // Notices are no part of a draft.
 fn has_text(pages: [Page], draft: [Paragraph]) -> Bool {
   paragraphs_of(pages).filter(paragraph => paragraph.kind is not :omitted) == draft
+}
+
+fn marks_cut_scenes(pages: [Page], previous: [Page], draft: [Paragraph]) -> Bool {
+  notices = paragraphs_of(pages).filter(paragraph => paragraph.kind is :omitted)
+  issued = Set<Text>.of(scene_numbers(paragraphs_of(previous)))
+  Set<Text>.of(scene_numbers(notices)) == issued.difference(Set<Text>.of(scene_numbers(draft)))
 }
 
 fn repeats_page(sheet: Page, previous: [Page]) -> Bool {

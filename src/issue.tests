@@ -27,6 +27,14 @@ test "sheets that give any other text are refused" {
   expect checked("#1\na\nb", [page(2, [(:speech, "b")])]) fails :wrong_text
 }
 
+test "there's a notice for each cut scene, and for no other" {
+  expect checked("#2\nb", [page(1, [(:omitted, "1 OMITTED"), (:heading, "2")])]).sheets.size == 1
+  expect checked("#2\nb", [page(1, [(:heading, "2")])]) fails :wrong_notices
+
+  needless = page(2, [(:omitted, each("1 OMITTED", "7 OMITTED"))], [1])
+  expect checked("#1\na\nb", [needless]) fails :wrong_notices
+}
+
 test "a sheet that changes nothing is refused" {
   expect checked("#1\na\nb", [
     Page { ..page(2, [(:action, "b")]), revision: 1 },

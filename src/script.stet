@@ -30,6 +30,10 @@ pub fn Paragraph.scene_number(self) -> Str? {
   if @kind is :heading | :omitted { @text.cut(' ').0 } else { none }
 }
 
+pub fn scene_numbers(text: [Paragraph]) -> List<Text> {
+  text.filter_map(paragraph => copy try paragraph.scene_number())
+}
+
 // The text that these pages have, with each wrapped paragraph joined up again.
 pub fn paragraphs_of(pages: [Page]) -> List<Paragraph> {
   var paragraphs = List<Paragraph>()

@@ -1,0 +1,40 @@
+import ./draft
+
+// Takes drafts as lists of scene numbers, and shows the last one with its notices in brackets.
+fn after_drafts(drafts: [Str]) -> Text {
+  var text = List<Paragraph>()
+  for numbers in drafts {
+    text = with_notices(text, draft.parse(numbers.words().map(number => "#{number}\nx\n").join("")))
+  }
+
+  text
+    .filter_map(paragraph => {
+      number = try paragraph.scene_number()
+      if paragraph.kind is :omitted { "[{number}]" } else { "{number}" }
+    })
+    .join(" ")
+}
+
+test "a cut scene leaves a notice, wherever it was" {
+  expect after_drafts(["1 2 3 4 5", "2 4"]) == "[1] 2 [3] 4 [5]"
+  expect after_drafts(["1 2", "7"]) == "[1] [2] 7"
+}
+
+test "a notice stays until its scene comes back" {
+  expect after_drafts(["1 2 3", "1 3", "1"]) == "1 [2] [3]"
+  expect after_drafts(["1 2 3", "1", "1 3"]) == "1 [2] 3"
+}
+
+test "new scenes go on either side of a notice by their numbers" {
+  expect after_drafts(["9 10 11", "9 9A 10A 11"]) == "9 9A [10] 10A 11"
+  expect after_drafts(["9 10 11", "9 11", "9 9A 10A 11"]) == "9 9A [10] 10A 11"
+}
+
+test "a scene that moves leaves no notice, and doesn't take one along" {
+  expect after_drafts(["1 2 3 4 5", "1 2 4 5", "1 4 5 2"]) == "1 [3] 4 5 2"
+}
+
+test "an issued notice keeps its wording" {
+  issued = Paragraph { kind: :omitted, text: "1 İPTAL" }
+  expect with_notices([issued], draft.parse("#2"))[0] == issued
+}
