@@ -74,8 +74,7 @@ fn keys(words: [Piece], starts: [Size]) -> List<List<Piece>> {
 // list's. Either run may be empty.
 fn counterparts(old_keys: [List<Piece>], new_keys: [List<Piece>]) -> List<(Span, Span)> {
   var pairs = List<(Span, Span)>(), old_done: Size = 0, new_done: Size = 0
-  for change in diff.items(old_keys, new_keys) {
-    :same(before, after) = change else continue
+  for (before, after) in matches(old_keys, new_keys) {
     pairs.push((Span { start: old_done, end: before }, Span { start: new_done, end: after }))
     old_done = before + 1
     new_done = after + 1
@@ -86,6 +85,26 @@ fn counterparts(old_keys: [List<Piece>], new_keys: [List<Piece>]) -> List<(Span,
     (Span { start: old_done, end: old_keys.size }, Span { start: new_done, end: new_keys.size })
   )
   pairs
+}
+
+// The positions of the passages that are in both lists. Among equal passages, a diff may show one
+// edit as an insertion here and a deletion pages later. So where there's a choice, a match is moved
+// to keep in step with the next one.
+fn matches(old_keys: [List<Piece>], new_keys: [List<Piece>]) -> List<(Size, Size)> {
+  var pairs = List<(Size, Size)>(), next_shift = new_keys.size - old_keys.size
+  for _, change in reverse diff.items(old_keys, new_keys) {
+    :same(before, after) = change else continue
+    old_at = max(before, after - next_shift)
+    new_at = old_at + next_shift
+    if old_keys[old_at] == new_keys[new_at] {
+      pairs.push((old_at, new_at))
+    } else {
+      pairs.push((before, after))
+      next_shift = after - before
+    }
+  }
+
+  pairs.reversed()
 }
 
 fn Alignment.passage_at(self, old_at: Size) -> Passage {
