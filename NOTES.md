@@ -5,8 +5,8 @@
   also read in the new order. The order wins: the scene is reissued at its new place, and the pages
   that it left are reissued blank.
 - **What if a name would be stranded in front of a page that hasn't changed?** That can happen when a
-  rewrite cuts the start of a speech that runs over two pages. The name moves onto the second page,
-  which has then changed, and is reissued.
+  rewrite cuts the start of a speech that runs over two pages. The name and its first words go
+  on one page, so the second page has then changed, and is reissued.
 - **Is a draft the whole script, or only the scenes that changed?** It's the whole script, so a scene
   that it leaves out is cut.
 

@@ -1,0 +1,113 @@
+// Fits a new draft onto a locked script's pages, and proposes the sheets to issue.
+import ./alignment { Alignment, Span }
+import ./labels { Label }
+import ./notices
+import ./paging { height, page_height, paginate, strands_name }
+import ./script { Page, Paragraph, Piece, paragraphs_of }
+import ./unchanged
+import ./wrapping { words_of_lines, words_of_paragraphs, wrap }
+
+// The sheets so far, and the pages of text that are still waiting for a number.
+type Sheets {
+  revision: Size,
+  max_height: Size,
+  issued: List<Page> = [],
+  waiting: Deque<List<Piece>> = Deque(),
+}
+
+pub fn next_revision(previous: [Page]) -> Size {
+  (previous.map(page => page.revision).max() else 0) + 1
+}
+
+pub fn sheets_for(
+  previous: [Page],
+  draft: [Paragraph],
+  max_height: Size = page_height,
+) -> List<Page> {
+  words = words_of_paragraphs(notices.with_notices(paragraphs_of(previous), draft))
+  (old_words, old_spans) = words_by_page(previous)
+  aligned = Alignment(old_words, words)
+  kept = unchanged.find_pages(old_spans, old_words, words, aligned)
+  next_kept = unchanged.next_starts(kept, words.size)
+
+  var sheets = Sheets { revision: next_revision(previous), max_height }
+  var last = Label { number: 0 }  // Text in front of page 1 goes on 0A.
+  var done: Size = 0
+  for index, page in previous {
+    if kept[index] is some(span) {
+      sheets.queue(wrap(words[done..span.start]))
+      sheets.add_lettered_pages(last, page.label)
+      done = span.end
+    } else {
+      // A page that has changed takes the text up to where the next page now starts.
+      is_last_to_change = index + 1 == previous.size or kept[index + 1] is not none
+      wanted = if is_last_to_change {
+        next_kept[index]
+      } else {
+        aligned.page_break(old_spans[index].end)
+      }
+
+      end = allowed_break(words, done, min(wanted, next_kept[index]))
+      sheets.refill(page, last, wrap(words[done..end]))
+      done = end
+    }
+
+    last = page.label
+  }
+
+  sheets.queue(wrap(words[done..]))
+  sheets.add_lettered_pages(last, none)
+  sheets.issued
+}
+
+// All of a script's words, and the span of them that each page has.
+fn words_by_page(pages: [Page]) -> (List<Piece>, List<Span>) {
+  var words = List<Piece>(), spans = List<Span>()
+  for page in pages {
+    start = words.size
+    words.append(words_of_lines(page.lines))
+    spans.push(Span { start, end: words.size })
+  }
+
+  (words, spans)
+}
+
+// The last place from `start` up to `wanted` where a page may end, or else `start`.
+fn allowed_break(words: [Piece], start: Size, wanted: Size) -> Size {
+  var end = max(start, wanted)
+  while end > start and strands_name(words[..end]) { end -= 1 }
+  end
+}
+
+fn Sheets.queue(edit self, lines: [Piece]) {
+  for page in take paginate(lines, @max_height) { @waiting.push_back(page) }
+}
+
+// Puts new lines on an issued page. One that has none of its own takes the overflow from the page
+// before, or else is left blank.
+fn Sheets.refill(edit self, page: Page, page_before: Label, take own: List<Piece>) {
+  if not own.is_empty() {
+    // This page goes out anyway, so an overflow that fits on it needs no page of its own.
+    if @waiting.last() is some(overflow) and height(overflow + own) <= @max_height {
+      own = overflow + own
+      _ = @waiting.pop_back()
+    }
+
+    @add_lettered_pages(page_before, page.label)
+    @queue(own)
+  }
+
+  lines = @waiting.pop_front() else []
+  if lines != page.lines {
+    @issued.push(Page { label: page.label, revision: @revision, lines })
+  }
+}
+
+// Issues all that's waiting on new pages between these two.
+fn Sheets.add_lettered_pages(edit self, page_before: Label, page_after: Label?) {
+  var label = copy page_before
+  while @waiting.pop_front() is some(lines) {
+    label = labels.between(label, page_after)
+    @issued.push(Page { label, revision: @revision, lines })
+  }
+}
