@@ -1,6 +1,7 @@
 import ./draft
 import ./issue { Issue }
 import ./paging { first_pages }
+import ./samples { Block }
 
 // Locks the first draft on pages of five lines, which hold three paragraphs, and issues each of the
 // others. Shows the last one's sheets.
@@ -85,4 +86,139 @@ test "a name that the issued script strands is mended" {
   ]
 
   expect sheets_for(stranded, text).map(page => page.lines.size) == [1, 2]
+}
+
+// The generated tests below work on the text alone, and know nothing of how pages are matched.
+
+// The text of some lines, with a newline and the kind's code in front of each paragraph.
+fn flat(lines: [Piece]) -> Text {
+  lines
+      .map(line => if line.continues { line.text } else { " \n{line.kind.code}{line.text}" })
+      .join("")
+    + " "
+}
+
+type Edit =
+  | add(place: u8, Block)
+  | cut(place: u8, count: u8)
+  | rewrite(place: u8, Block)
+  | add_first_word(place: u8)
+  | add_last_word(place: u8)
+  | move(from: u8, to: u8)
+
+// The first block, which is a heading, is left alone. `id` hasn't been used before.
+fn apply(change: Edit, edit blocks: List<List<Paragraph>>, id: Int) {
+  if change is :add(place, block) {
+    return blocks.insert(1 + place % blocks.size, block.paragraphs(id))
+  }
+
+  count = blocks.size - 1
+  if count == 0 { return }
+
+  match change {
+    :add(_, _) => {}
+    :cut(place, more) =>
+      blocks.remove_range(1 + place % count, min(2 + place % count + more % 4, blocks.size))
+    :rewrite(place, block) => blocks[1 + place % count] = block.paragraphs(id)
+    :add_first_word(place) => {
+      edit paragraph = blocks[1 + place % count].last() else return
+      if paragraph.kind is not :heading { paragraph.text = "yeni{id} {paragraph.text}" }
+    }
+    :add_last_word(place) => {
+      edit paragraph = blocks[1 + place % count].last() else return
+      paragraph.text.add(" yeni{id}")
+    }
+    :move(from, to) => {
+      block = blocks.remove(1 + from % count)
+      blocks.insert(1 + to % count, block)
+    }
+  }
+}
+
+// The new pages between the nearest ones on either side of `previous[index]` that kept their text.
+fn between_kept(previous: [Page], index: Size, pages: [Page]) -> List<Page> {
+  before = previous[..index].last_where(page => not page.lines.is_empty() and pages.has(page))
+  after = previous[index..].first_where(page => not page.lines.is_empty() and pages.has(page))
+  pages.filter(page => {
+    not (before is some(low) and page.label <= low.label)
+      and not (after is some(high) and page.label >= high.label)
+  })
+}
+
+type Height = Int where 5 <= it <= 20
+type Opening = List<Block> where it.size <= 20
+type Night = List<Edit> where it.size <= 6
+
+test "night after night, every issue passes its check, and no untouched page goes out" (
+  opening: Opening,
+  nights: [Night; 4],
+  max_height: Height,
+) {
+  var blocks = [Block.heading.paragraphs(1)]
+    + List.filled_by(opening.size, at => opening[at].paragraphs(at + 2))
+  var pages = first_pages(blocks.flat_map(block => block), max_height), id = blocks.size
+  for edits in nights {
+    for change in edits {
+      id += 1
+      apply(change, edit blocks, id)
+    }
+
+    text = blocks.flat_map(block => block)
+    issued = Issue.checked(pages, text, sheets_for(pages, text, max_height))
+    expect issued.pages.all(page => height(page.lines) <= max_height)
+    expect sheets_for(issued.pages, text, max_height).is_empty()
+
+    // Two pages that have swapped places can't both stay. Text may move, and so may a notice.
+    is_in_order = not edits.any(change => change is :move(_, _))
+      and pages.all(page => page.lines.all(line => line.kind is not :omitted))
+
+    for index, page in pages {
+      // The samples repeat their directions, so a page with nothing else can't be told from
+      // another.
+      if page.lines.all(line => line.kind is :direction) or issued.pages.has(page) { continue }
+      others = if is_in_order { issued.pages } else { between_kept(pages, index, issued.pages) }
+      expect not flat(others.flat_map(other => other.lines)).contains(flat(page.lines))
+    }
+
+    pages = issued.pages
+  }
+}
+
+table Reply | text: Str {
+  yes       | "@A\nevet\n\n"
+  no        | "@B\nyok\n\n"
+  silence   | "sessizlik\n\n"
+}
+
+type Replies = List<Reply> where 1 <= it.size <= 30
+
+fn scene_of(replies: [Reply]) -> List<Paragraph> {
+  draft.parse("#1\n" + replies.map(reply => reply.text).join(""))
+}
+
+fn replaced_count(pages: [Page], replies: [Reply]) -> Int {
+  sheets = sheets_for(pages, scene_of(replies), 8)
+  _ = Issue.checked(pages, scene_of(replies), sheets)
+  sheets.count(sheet => pages.any(page => page.label == sheet.label))
+}
+
+test "however the speeches repeat, an edit to one replaces one page at most" (
+  replies: Replies,
+  place: u8,
+  replacement: Replies?,
+) {
+  at = place % replies.size
+  edited = replies[..at] + (replacement else []) + replies[at + 1..]
+  expect replaced_count(first_pages(scene_of(replies), 8), edited) <= 1
+}
+
+test "however the speeches repeat, adding some between two pages replaces neither" (
+  replies: Replies,
+  place: u8,
+  added: Replies,
+) {
+  pages = first_pages(scene_of(replies), 8)
+  before = pages[..1 + place % pages.size].flat_map(page => page.lines)
+  at = before.count(line => line.kind is :speech | :action)
+  expect replaced_count(pages, replies[..at] + added + replies[at..]) == 0
 }

@@ -33,6 +33,10 @@ test "a short page that was cut doesn't take the same words from far away" {
   expect starts("#1\na|\nevet|\nb\nc\nd\nevet\ne", "#1\nx\nb\nc\nd\nevet\ny") == "- - -"
 }
 
+test "a page is found when more text than its own has moved past it" {
+  expect starts("#1\na\nb|\nc|\nd", "#1\nc\na\nb\nx") == "- 1 -"
+}
+
 test "an edit among identical pages changes only its own page" {
   expect starts("#1|\na\na|\na\na|\na\na", "#1\na\nx\na\na\na\na") == "0 - 3 5"
   expect starts("#1|\na\na|\na\na|\na\na", "#1\na\nx\na\na\ny\na") == "0 - 3 -"
