@@ -35,7 +35,7 @@ pub fn between(previous: Label, next: Label?) -> Label {
   letters = if limit.letters.starts_with(previous.letters) {
     limit.letters[..limit.letters.size - 1] + [small_a, letter_a]  // 12aA is between 12 and 12A.
   } else {
-    previous.letters + [letter_a]  // 12AA is between 12A and 12B.
+    (copy previous.letters) + [letter_a]  // 12AA is between 12A and 12B.
   }
 
   prove letters.starts_with(previous.letters) and previous.letters.size < letters.size
@@ -50,6 +50,6 @@ fn Label.following(self) -> Label {
   if @letters.last() is some(last) and last < letter_z {
     Label { number: @number, letters: @letters[..@letters.size - 1] + [last + 1] }
   } else {
-    Label { number: @number, letters: @letters + [letter_a] }
+    Label { number: @number, letters: (copy @letters) + [letter_a] }
   }
 }

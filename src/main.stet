@@ -1,4 +1,5 @@
 // script-pages lock DRAFT --out FOLDER
+// script-pages revise SCRIPT DRAFT --out FOLDER
 //
 // Reads the files, and saves an issue in a new folder.
 import cli
@@ -7,18 +8,32 @@ import io
 import system
 import ./draft
 import ./issue { FailedCheck, Issue }
+import ./legacy { NotAScript, OldReader, OldWriter }
 import ./paging { NoRoomForSpeech }
 import ./printing
-import ./script { Paragraph }
+import ./revising
+import ./script { Page, Paragraph }
+import ./summary
 
 // All that's ever written is an Issue, which has been checked.
 claim never uses files except [files.read, save]
+claim never uses OldWriter
+
+// It was checked against the draft that was read, and against the issued script if there is one.
+claim before save(checked, _) {
+  last read_draft returned paragraphs and checked.draft == paragraphs
+}
+
+claim before save(checked, _) {
+  not read_issued called or (last read_issued returned pages and checked.previous == pages)
+}
 
 // Writes the pages of a shooting script, and keeps their numbers through its rewrites.
 data Options { command: Command }
 
 type Command =
-  | lock(draft: cli.File, Output)  // number a draft's pages for its first issue
+  | lock(draft: cli.File, Output)                      // number a draft's pages for its first issue
+  | revise(script: cli.File, draft: cli.File, Output)  // issue the pages that a new draft changes
 
 data Output {
   out: cli.File,  // a new folder for the script and its sheets
@@ -45,6 +60,12 @@ fn read_draft(file: cli.File) -> List<Paragraph> {
   }
 }
 
+fn read_issued(file: cli.File) -> List<Page> {
+  OldReader.read(read(file)) catch NotAScript { reason } {
+    fail Failure { exit_code: bad_input, message: "{file}: {reason}" }
+  }
+}
+
 // The folder appears whole or not at all, and never replaces one that's there.
 fn save(checked: Issue, folder: cli.File) {
   contents: List<(Text, Text)> = [
@@ -68,6 +89,14 @@ fn lock(draft_file: cli.File, folder: cli.File) {
   Console.print("locked {first.pages.size.with_noun("page", "pages")}")
 }
 
+fn revise(script_file: cli.File, draft_file: cli.File, folder: cli.File) {
+  previous = read_issued(script_file)
+  paragraphs = read_draft(draft_file)
+  revised = Issue.checked(previous, paragraphs, revising.sheets_for(previous, paragraphs))
+  save(revised, folder)
+  for line in summary.lines(revised) { Console.print(line) }
+}
+
 fn report(exit_code: u8, message: Str) -> u8 {
   io.report(exit_code, "script-pages: {system.unquoted_line(message)}")
 }
@@ -77,6 +106,7 @@ fn main() -> u8 {
   {
     match options.command {
       :lock(draft_file, output) => lock(draft_file, output.out)
+      :revise(script_file, draft_file, output) => revise(script_file, draft_file, output.out)
     }
   } catch e {
     return match e {

@@ -72,3 +72,77 @@ test "of two runs into one folder, only one issues" with scenarios {
 test "whatever fails, an issue is saved whole or not at all" with scenarios {
   with_tool(() => check_all_or_nothing("lock draft -o white"))
 }
+
+// A scene that fills `page_count` pages exactly.
+fn full_scene(number: Int, page_count: Size) -> Text {
+  "# {number} İÇ. EV\n"
+    + List.filled_by(28 * page_count - 1, at => "Satır {number}.{at}.\n").join("")
+}
+
+test "revise issues overflow pages and notices, night after night" with scenarios {
+  with_tool(() => {
+    write_file("first", full_scene(1, 1) + full_scene(2, 1) + full_scene(3, 2))
+    expect run_command("lock first -o white").stdout == "locked 4 pages\n"
+
+    longer = full_scene(1, 1).replace("Satır 1.3.", "Satır 1.3.\nYeni.")
+    write_file("second", longer + full_scene(2, 1))
+    expect run_command("revise white/script.lsp second -o blue") == CommandResult {
+      stdout: """
+        revision 1: 4 sheets
+        replace page 1
+        add page 1A
+        replace page 3
+        replace page 4 (now blank)
+        scene 3 is cut
+
+        """,
+    }
+
+    write_file("third", longer + full_scene(2, 1) + "Son.")
+    expect run_command("revise blue/script.lsp third -o pink").stdout
+      == "revision 2: 1 sheet\nadd page 2A\n"
+    expect read_file("pink/sheets.txt") == "Revision 2{"2A.".pad_start(50)}\n\nSon.\n\x0c"
+  })
+}
+
+test "a draft with no changes gives the same script and no sheets" with scenarios {
+  with_tool(() => {
+    _ = run_command("lock draft -o white")
+    expect run_command("revise white/script.lsp draft -o blue")
+      == CommandResult { stdout: "no page has changed\n" }
+    expect read_file("blue/script.lsp") == read_file("white/script.lsp")
+    expect read_file("blue/sheets.txt") == ""
+  })
+}
+
+test "a script that's damaged, or isn't one, is refused" with scenarios {
+  with_tool(() => {
+    _ = run_command("lock draft -o white")
+    expect run_command("revise draft white/script.lsp -o blue")
+      == refusal(1, "draft: it isn't a paged script")
+
+    write_file("edited", (read_file("white/script.lsp") else "").replace("Vapur", "Tren"))
+    expect run_command("revise edited draft -o blue")
+      == refusal(1, "edited: its checksum is missing or wrong, so it has been cut short or edited")
+  })
+}
+
+test "nothing goes out if the old reader reads the assembled script differently" with scenarios {
+  with_tool(() => {
+    OldReader.read.answer_next([])
+    expect run_command("lock draft -o white") == refusal(
+      3,
+      "nothing was issued, because the old reader doesn't read the assembled script as it was written",
+    )
+
+    expect read_file("white/sheets.txt") is none
+  })
+}
+
+test "whatever fails, a revision is saved whole or not at all" with scenarios {
+  with_tool(() => {
+    _ = run_command("lock draft -o white")
+    write_file("second", first_draft.replace("Vapur", "Tren"))
+    check_all_or_nothing("revise white/script.lsp second -o blue")
+  })
+}

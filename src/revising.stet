@@ -15,7 +15,7 @@ type Sheets {
   waiting: Deque<List<Piece>> = Deque(),
 }
 
-pub fn next_revision(previous: [Page]) -> Size {
+fn next_revision(previous: [Page]) -> Size {
   (previous.map(page => page.revision).max() else 0) + 1
 }
 
