@@ -1,0 +1,118 @@
+#!/usr/bin/env python3
+"""Plays a crew member who keeps a binder of printed pages through a shoot's nightly rewrites.
+
+It runs the built program, $PROGRAM, and looks only at what's printed. It starts in an empty folder.
+"""
+
+import os
+import random
+import re
+import subprocess
+from pathlib import Path
+
+WORDS = "ben sen o bu ne çay İstanbul vapur akşam yağmur konak sır söyle gitme anne şimdi değil ışık".split()
+NAMES = ["AYŞE", "ALİ", "GÜLSÜM HANIM", "ÇAĞRI"]
+KINDS = {0: "action", 22: "name", 16: "direction", 10: "speech"}  # by how far they're indented
+rng = random.Random(1453)
+
+
+def sentence():
+    return " ".join(rng.choices(WORDS, k=rng.choice([1, 1, 4, 9, 20, 150 if rng.random() < 0.1 else 6]))) + "."
+
+
+def block():
+    if rng.random() < 0.25:
+        return [("action", sentence())]
+    direction = [("direction", "(alçak sesle)")] * (rng.random() < 0.2)
+    return [("name", rng.choice(NAMES)), *direction, ("speech", sentence())]
+
+
+def scene():
+    return [block() for _ in range(rng.randint(1, 45))]
+
+
+def write_draft(scenes):
+    lines = []
+    for number, blocks in scenes:
+        if blocks is not None:
+            lines.append(f"# {number} İÇ. KONAK")
+            for paragraphs in blocks:
+                lines += [("@" if kind == "name" else "") + text for kind, text in paragraphs] + [""]
+    Path("draft").write_text("\n".join(lines), encoding="utf-8")
+
+
+def expected_words(scenes):
+    paragraphs = []
+    for number, blocks in scenes:
+        paragraphs.append(("action", f"{number} OMITTED" if blocks is None else f"{number} İÇ. KONAK"))
+        paragraphs += [paragraph for each in blocks or [] for paragraph in each]
+    return [(kind, word) for kind, text in paragraphs for word in text.split()]
+
+
+def printed_pages(path):
+    """Maps each page's number to its lines."""
+    pages = {}
+    for page in Path(path).read_bytes().decode().split("\f")[:-1]:
+        header, _, *lines = page.splitlines()
+        label = header.split()[-1].rstrip(".")
+        assert label not in pages and len(lines) <= 55 and all(len(line) <= 60 for line in lines), label
+        pages[label] = [] if lines == [f"(PAGE {label} OMITTED)"] else lines
+    return pages
+
+
+def position(label):
+    number, letters = re.fullmatch(r"(\d+)(\D*)", label).groups()
+    return int(number), letters.replace("a", "@")
+
+
+def words_on(lines):
+    return [(KINDS[len(line) - len(line.lstrip())], word) for line in lines for word in line.split()]
+
+
+def issue(binder, scenes, command, folder):
+    """Runs a command, swaps its sheets into the binder, checks the binder, and returns the sheets."""
+    write_draft(scenes)
+    subprocess.run([os.environ["PROGRAM"], *command, "draft", "--out", folder], check=True, stdout=subprocess.DEVNULL)
+    sheets = printed_pages(f"{folder}/sheets.txt")
+    assert all(binder.get(label) != lines for label, lines in sheets.items()), "a sheet changes nothing"
+    assert not binder or all(label in binder or not label.isdigit() for label in sheets), "a new page has no letter"
+
+    binder.update(sheets)
+    in_order = sorted(binder.items(), key=lambda page: position(page[0]))
+    assert in_order == list(printed_pages(f"{folder}/script.txt").items())
+    assert [word for _, lines in in_order for word in words_on(lines)] == expected_words(scenes)
+    for label, lines in in_order:
+        assert [kind for kind, _ in words_on(lines) if kind != "direction"][-1:] != ["name"], label
+    return sheets
+
+
+def rewrite(scenes, night):
+    at = rng.choice([at for at, (_, blocks) in enumerate(scenes) if blocks])
+    number, blocks = scenes[at]
+    choice, place = rng.random(), rng.randrange(len(blocks))
+    if choice < 0.1 and number.endswith(f"/{night}"):
+        del scenes[at]  # It was never issued, so it needs no notice.
+    elif choice < 0.1:
+        scenes[at] = number, None
+    elif choice < 0.2 and number.isdigit() and not any(other.startswith(number + "/") for other, _ in scenes):
+        scenes.insert(at + 1, (f"{number}/{night}", scene()))
+    else:
+        blocks[place : place + rng.randint(0, 3)] = [block() for _ in range(rng.randint(0, 8))]
+
+
+def shoot(name, scene_count, nights, rewrites):
+    scenes, binder = [(str(number + 1), scene()) for number in range(scene_count)], {}
+    issue(binder, scenes, ["lock"], f"{name}0")
+    for night in range(1, nights + 1):
+        for _ in range(rewrites):
+            rewrite(scenes, night)
+        issue(binder, scenes, ["revise", f"{name}{night - 1}/script.lsp"], f"{name}{night}")
+
+    # However worn the script is by now, a small correction takes one sheet.
+    paragraphs = next(blocks for _, blocks in scenes[scene_count // 2 :] if blocks)[-1]
+    paragraphs[-1] = paragraphs[-1][0], paragraphs[-1][1][:-1] + "!"
+    assert len(issue(binder, scenes, ["revise", f"{name}{nights}/script.lsp"], f"{name}-last")) == 1
+
+
+shoot("episode", scene_count=80, nights=25, rewrites=12)  # about 130 pages
+shoot("season", scene_count=2400, nights=1, rewrites=1500)  # about 4,000 pages
