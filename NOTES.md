@@ -18,3 +18,29 @@
 5. A new page has a number of its own, which says where it goes in the script.
 6. Nothing goes out unless the old reader reads it back as it was meant.
 7. What has been issued is never overwritten, and a run that fails leaves no half of an issue.
+
+## Other rules
+- A page holds 55 lines. Action wraps at 60 characters, a name at 38, speech at 35 and a direction at
+  25. A word that's wider than its column is split.
+- Text that's being laid out breaks between two speeches or paragraphs of action, and not after a
+  heading, unless that would leave the page more than half empty. There's no (MORE) or (CONT'D),
+  since those would make one page's contents depend on another's.
+- A page is unchanged if its words are, even where an earlier edit would now wrap them differently.
+  Splitting or joining a paragraph right at a page break changes the second page.
+- If two unchanged pages have swapped places, one of them is reissued. A page whose words also come
+  elsewhere in the script, such as one stock reply, is only looked for near where it was.
+- Text stays on its page where it fits. Overflow goes on the blank pages that follow, or on the next
+  page if that has changed too and has room, and otherwise on new lettered pages.
+- Text that's added between two unchanged pages gets a lettered page, even if they have room. So does
+  text after an unchanged last page. In front of an unchanged page 1, it's 0A.
+- After 12Z comes 12ZA.
+- A page whose text is all gone is reissued once, saying that it's omitted, and keeps its number.
+- A notice reads "12 OMITTED", and stands where its scene did. New scenes go on either side of it by
+  their numbers. A scene that's given a new number counts as cut and added.
+- A sheet shows the revision that issued it. A draft that changes nothing gives an empty sheets.txt,
+  and uses up no revision number.
+- Spaces at the ends of a draft's lines, its line endings, and whether a letter such as ş is stored
+  as one character or two, aren't part of its text. Spaces inside a line are.
+- A draft is refused if it has no scenes, text before the first heading, a scene number twice, a name
+  with no spoken line, a tab or a control character inside a line, or a name whose directions leave
+  no room on the page for the speech.
