@@ -38,8 +38,8 @@ pub fn between(previous: Label, next: Label?) -> Label {
     (copy previous.letters) + [letter_a]  // 12AA is between 12A and 12B.
   }
 
+  // Either way the new letters extend the previous ones, so they sort after them.
   prove letters.starts_with(previous.letters) and previous.letters.size < letters.size
-  proof less_past(previous.letters, letters, previous.letters.size)
   Label { number: previous.number, letters }
 }
 

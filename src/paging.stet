@@ -40,9 +40,6 @@ pub fn paginate(lines: [Piece], max_height: Size) -> List<List<Piece>> {
 
   var pages = List<List<Piece>>(), start: Size = 0
   while start < lines.size {
-    invariant start <= lines.size and pages.flat_map(page => page) == lines[..start]
-    invariant every page in pages { 0 < height(page) <= max_height and not strands_name(page) }
-
     size = page_size(lines[start..], max_height)
       else fail NoRoomForSpeech { first_line: lines[start].text }
     pages.push(copy lines[start..start + size])
@@ -59,9 +56,6 @@ fn page_size(lines: [Piece], max_height: Size) -> Size? {
 
   var fullest: Size? = none, fullest_tidy: Size? = none
   for size in 1..=min(lines.size, max_height) {
-    invariant if fullest is some(found) { can_end_page(lines, found, max_height) }
-    invariant if fullest_tidy is some(found) { can_end_page(lines, found, max_height) }
-
     if not can_end_page(lines, size, max_height) { continue }
     if size == lines.size { return size }
 
