@@ -13,12 +13,17 @@ pub type Issue {
   pub readonly file: Text,  // `pages`, in the paged format
 }
   claim is_swap(@previous, @sheets, @pages)
+  claim every at in 1..@pages.size { @pages[at - 1].label < @pages[at].label }
+  claim is_numbered(@sheets, @previous)
+  claim is_next_revision(@sheets, @previous)
   claim has_text(@pages, @draft)
   claim marks_cut_scenes(@pages, @previous, @draft)
   claim every sheet in @sheets { not repeats_page(sheet, @previous) }
   claim every page in @pages { keeps_names_with_speeches(page.lines) }
 
 pub table FailedCheck | message: Str {
+  wrong_number        | "a page has the wrong number"
+  wrong_revision      | "a sheet doesn't have the next revision's number"
   wrong_text          | "the assembled script doesn't have the draft's text"
   wrong_notices       | "the notices don't match the scenes that were cut"
   needless_sheet      | "a sheet repeats the page that it replaces"
@@ -41,12 +46,14 @@ pub fn Issue.checked(
   }
 
   pages = swap_in(previous, sheets)
+  if shares_number(pages) or not has_numbers(sheets, previous) { fail FailedCheck.wrong_number }
+  if not has_next_revision(sheets, previous) { fail FailedCheck.wrong_revision }
   if not has_text(pages, draft) { fail FailedCheck.wrong_text }
   if not marks_cut_scenes(pages, previous, draft) { fail FailedCheck.wrong_notices }
   if sheets.any(sheet => repeats_page(sheet, previous)) { fail FailedCheck.needless_sheet }
   if not pages.all(page => keeps_names_with_speeches(page.lines)) { fail FailedCheck.stranded_name }
 
-  // The reader also refuses a page that's too long or too wide, and two with the same number.
+  // The reader also refuses a page that's too long or too wide.
   file = paged_file.encode(pages)
   read_back = OldReader.read(file) catch _ { fail FailedCheck.misread }
   if read_back != pages { fail FailedCheck.misread }
@@ -73,6 +80,56 @@ fn swap_in(previous: [Page], sheets: [Page]) -> List<Page> {
 
   replaced = Set<Label>.of(sheets.map(sheet => sheet.label))
   (previous.filter(page => not replaced.has(page.label)) + sheets).sorted_by(page => page.label)
+}
+
+fn shares_number(pages: [Page]) -> Bool {
+  any at in 1..pages.size { pages[at - 1].label == pages[at].label }
+}
+
+// A first issue counts its pages from 1. After that, a sheet that replaces no page has a letter,
+// and some text.
+spec fn is_numbered(sheets: [Page], previous: [Page]) -> Bool {
+  every at, sheet in sheets {
+    if previous.is_empty() {
+      sheet.label.number == at + 1 and sheet.label.letters.is_empty()
+    } else {
+      any page in previous { page.label == sheet.label }
+        or (sheet.label.letters.size > 0 and sheet.lines.size > 0)
+    }
+  }
+}
+
+fn has_numbers(sheets: [Page], previous: [Page]) -> Bool {
+  claim result == is_numbered(sheets, previous)
+
+  if previous.is_empty() {
+    return every at, sheet in sheets { sheet.label == Label { number: at + 1 } }
+  }
+
+  issued = Set<Label>.of(previous.map(page => page.label))
+  sheets.all(sheet => {
+    issued.has(sheet.label) or not (sheet.label.letters.is_empty() or sheet.lines.is_empty())
+  })
+}
+
+// A first issue is revision 0, and each later one is one more than the last that issued a page.
+spec fn is_next_revision(sheets: [Page], previous: [Page]) -> Bool {
+  every sheet in sheets {
+    if previous.is_empty() {
+      sheet.revision == 0
+    } else {
+      every page in previous { page.revision < sheet.revision }
+        and any page in previous { page.revision + 1 == sheet.revision }
+    }
+  }
+}
+
+fn has_next_revision(sheets: [Page], previous: [Page]) -> Bool {
+  claim result == is_next_revision(sheets, previous)
+
+  latest =
+    previous.max_by(page => page.revision) else return sheets.all(sheet => sheet.revision == 0)
+  sheets.all(sheet => sheet.revision - 1 == latest.revision)
 }
 
 // Notices are no part of a draft.

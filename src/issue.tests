@@ -5,14 +5,14 @@ import ./script { Kind }
 fn page(number: Size, lines: [(Kind, Str)], letters: [u8] = []) -> Page {
   Page {
     label: Label { number, letters },
-    revision: 0,
+    revision: 1,
     lines: lines.map(((kind, text)) => Piece { kind, text }),
   }
 }
 
 fn checked(text: Str, sheets: [Page]) -> Issue {
   previous = [page(1, [(:heading, "1"), (:action, "a")]), page(2, [(:action, "b")])]
-  Issue.checked(previous, draft.parse(text), sheets)
+  Issue.checked(previous.map(locked => Page { ..locked, revision: 0 }), draft.parse(text), sheets)
 }
 
 test "sheets replace their pages or go between them" {
@@ -36,9 +36,7 @@ test "there's a notice for each cut scene, and for no other" {
 }
 
 test "a sheet that changes nothing is refused" {
-  expect checked("#1\na\nb", [
-    Page { ..page(2, [(:action, "b")]), revision: 1 },
-  ]) fails :needless_sheet
+  expect checked("#1\na\nb", [page(2, [(:action, "b")])]) fails :needless_sheet
 }
 
 test "a stranded name is refused, with or without a direction" {
@@ -51,7 +49,33 @@ test "a stranded name is refused, with or without a direction" {
 
 test "two sheets with one number are refused" {
   sheets = [page(2, [(:action, "x")]), page(2, [(:action, "y")])]
-  expect checked("#1\na\nx\ny", sheets) fails :misread
+  expect checked("#1\na\nx\ny", sheets) fails :wrong_number
+}
+
+test "a new page has a letter and some text" {
+  expect checked("#1\na\nb\nc", [page(2, [(:action, "c")], [1])]) succeeds
+  expect checked("#1\na\nb\nc", [page(3, [(:action, "c")])]) fails :wrong_number
+  expect checked("#1\na\nb", [page(2, [], [1])]) fails :wrong_number
+}
+
+test "a first issue is revision 0, and starts at page 1" {
+  text = draft.parse("#1")
+  first = Page { ..page(1, [(:heading, "1")]), revision: 0 }
+  expect Issue.checked([], text, [first]) succeeds
+  expect Issue.checked([], text, [Page { ..first, revision: 1 }]) fails :wrong_revision
+
+  label = each(Label { number: 2 }, Label { number: 1, letters: [1] })
+  expect Issue.checked([], text, [Page { ..first, label }]) fails :wrong_number
+}
+
+test "a sheet follows the latest revision, whichever page has that" {
+  previous = [Page { ..page(1, [(:heading, "1")]), revision: 4 }, page(2, [(:action, "a")])]
+  text = draft.parse("#1\nb")
+  sheet = page(2, [(:action, "b")])
+  expect Issue.checked(previous, text, [Page { ..sheet, revision: 5 }]) succeeds
+
+  revision = each(0, 2, 4, 6)
+  expect Issue.checked(previous, text, [Page { ..sheet, revision }]) fails :wrong_revision
 }
 
 test "a script that the old reader reads differently is refused" {
