@@ -2,8 +2,9 @@
 // one. It can only be made here, by checking the sheets, so whatever proposes them needs no proof.
 import ./labels { Label }
 import ./legacy { OldReader }
+import ./notice_check { are_in_place, marks_cut_scenes }
 import ./paged_file
-import ./script { Page, Paragraph, Piece, paragraphs_of, scene_numbers }
+import ./script { Page, Paragraph, Piece, paragraphs_of }
 
 pub type Issue {
   pub readonly previous: List<Page>,
@@ -13,11 +14,12 @@ pub type Issue {
   pub readonly file: Text,  // `pages`, in the paged format
 }
   claim is_swap(@previous, @sheets, @pages)
-  claim every at in 1..@pages.size { @pages[at - 1].label < @pages[at].label }
+  claim has_rising_numbers(@pages)
   claim is_numbered(@sheets, @previous)
   claim is_next_revision(@sheets, @previous)
-  claim has_text(@pages, @draft)
-  claim marks_cut_scenes(@pages, @previous, @draft)
+  claim has_text(paragraphs_of(@pages), @draft)
+  claim marks_cut_scenes(paragraphs_of(@pages), paragraphs_of(@previous), @draft)
+  claim are_in_place(paragraphs_of(@pages), paragraphs_of(@previous))
   claim every sheet in @sheets { not repeats_page(sheet, @previous) }
   claim every page in @pages { keeps_names_with_speeches(page.lines) }
 
@@ -26,6 +28,7 @@ pub table FailedCheck | message: Str {
   wrong_revision      | "a sheet doesn't have the next revision's number"
   wrong_text          | "the assembled script doesn't have the draft's text"
   wrong_notices       | "the notices don't match the scenes that were cut"
+  misplaced_notice    | "a notice doesn't stand where its scene did"
   needless_sheet      | "a sheet repeats the page that it replaces"
   stranded_name       | "a speaker's name is parted from the speech"
   misread             | "the old reader doesn't read the assembled script as it was written"
@@ -46,10 +49,16 @@ pub fn Issue.checked(
   }
 
   pages = swap_in(previous, sheets)
-  if shares_number(pages) or not has_numbers(sheets, previous) { fail FailedCheck.wrong_number }
+  if not has_rising_numbers(pages) { fail FailedCheck.wrong_number }
+  if not has_numbers(sheets, previous) { fail FailedCheck.wrong_number }
   if not has_next_revision(sheets, previous) { fail FailedCheck.wrong_revision }
-  if not has_text(pages, draft) { fail FailedCheck.wrong_text }
-  if not marks_cut_scenes(pages, previous, draft) { fail FailedCheck.wrong_notices }
+
+  text = paragraphs_of(pages)
+  issued_text = paragraphs_of(previous)
+  if not has_text(text, draft) { fail FailedCheck.wrong_text }
+  if not marks_cut_scenes(text, issued_text, draft) { fail FailedCheck.wrong_notices }
+  if not are_in_place(text, issued_text) { fail FailedCheck.misplaced_notice }
+
   if sheets.any(sheet => repeats_page(sheet, previous)) { fail FailedCheck.needless_sheet }
   if not pages.all(page => keeps_names_with_speeches(page.lines)) { fail FailedCheck.stranded_name }
 
@@ -82,8 +91,8 @@ fn swap_in(previous: [Page], sheets: [Page]) -> List<Page> {
   (previous.filter(page => not replaced.has(page.label)) + sheets).sorted_by(page => page.label)
 }
 
-fn shares_number(pages: [Page]) -> Bool {
-  any at in 1..pages.size { pages[at - 1].label == pages[at].label }
+fn has_rising_numbers(pages: [Page]) -> Bool {
+  every at in 1..pages.size { pages[at - 1].label < pages[at].label }
 }
 
 // A first issue counts its pages from 1. After that, a sheet that replaces no page has a letter,
@@ -133,14 +142,8 @@ fn has_next_revision(sheets: [Page], previous: [Page]) -> Bool {
 }
 
 // Notices are no part of a draft.
-fn has_text(pages: [Page], draft: [Paragraph]) -> Bool {
-  paragraphs_of(pages).filter(paragraph => paragraph.kind is not :omitted) == draft
-}
-
-fn marks_cut_scenes(pages: [Page], previous: [Page], draft: [Paragraph]) -> Bool {
-  notices = paragraphs_of(pages).filter(paragraph => paragraph.kind is :omitted)
-  issued = Set<Text>.of(scene_numbers(paragraphs_of(previous)))
-  Set<Text>.of(scene_numbers(notices)) == issued.difference(Set<Text>.of(scene_numbers(draft)))
+fn has_text(text: [Paragraph], draft: [Paragraph]) -> Bool {
+  text.filter(paragraph => paragraph.kind is not :omitted) == draft
 }
 
 fn repeats_page(sheet: Page, previous: [Page]) -> Bool {

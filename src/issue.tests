@@ -35,6 +35,12 @@ test "there's a notice for each cut scene, and for no other" {
   expect checked("#1\na\nb", [needless]) fails :wrong_notices
 }
 
+test "a notice that comes twice, or in the wrong place, is refused" {
+  notice: (Kind, Str) = (:omitted, "1 OMITTED")
+  expect checked("#2\nb", [page(1, [notice, notice, (:heading, "2")])]) fails :wrong_notices
+  expect checked("#2\nb", [page(1, [(:heading, "2"), notice])]) fails :misplaced_notice
+}
+
 test "a sheet that changes nothing is refused" {
   expect checked("#1\na\nb", [page(2, [(:action, "b")])]) fails :needless_sheet
 }

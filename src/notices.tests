@@ -1,4 +1,6 @@
+import random
 import ./draft
+import ./notice_check { are_in_place, marks_cut_scenes }
 
 // Takes drafts as lists of scene numbers, and shows the last one with its notices in brackets.
 fn after_drafts(drafts: [Str]) -> Text {
@@ -37,4 +39,33 @@ test "a scene that moves leaves no notice, and doesn't take one along" {
 test "an issued notice keeps its wording" {
   issued = Paragraph { kind: :omitted, text: "1 İPTAL" }
   expect with_notices([issued], draft.parse("#2"))[0] == issued
+}
+
+type Number = Int where 1 <= it <= 12
+
+fn headings(numbers: [Int]) -> List<Paragraph> {
+  numbers.map(number => Paragraph { kind: :heading, text: "{number}" })
+}
+
+// The old writer lets a script have a scene's number twice, though a draft can't.
+test "however scenes are cut, added and moved, the notices pass their check" (
+  locked: List<Number>,
+  drafts: [List<Number>; 3],
+) {
+  var issued = headings(locked.map(number => Int(number)))
+  for numbers in drafts {
+    scenes = headings(Set.of(numbers).map(number => Int(number)))
+    text = with_notices(issued, scenes)
+    expect text.filter(paragraph => paragraph.kind is not :omitted) == scenes
+    expect marks_cut_scenes(text, issued, scenes) and are_in_place(text, issued)
+    issued = text
+  }
+}
+
+test "so they do when more has changed than a diff looks at closely" {
+  var numbers = List.filled_by(1500, at => at + 1), rng = random.new(1453)
+  issued = headings(numbers)
+  numbers.retain(number => number % 7 != 0)
+  for first in 0..numbers.size - 4 by 4 { rng.shuffle(edit numbers[first..first + 4]) }
+  expect are_in_place(with_notices(issued, headings(numbers)), issued)
 }

@@ -34,6 +34,12 @@ pub fn scene_numbers(text: [Paragraph]) -> List<Text> {
   text.filter_map(paragraph => copy try paragraph.scene_number())
 }
 
+// Scene 9 comes before 10, and 10 before 10A.
+pub fn comes_before(first: Str, second: Str) -> Bool {
+  digits = ascii_set("0123456789")
+  (first.skip(0, digits), first) < (second.skip(0, digits), second)
+}
+
 // The text that these pages have, with each wrapped paragraph joined up again.
 pub fn paragraphs_of(pages: [Page]) -> List<Paragraph> {
   var paragraphs = List<Paragraph>()
