@@ -2,8 +2,9 @@
 
 ## Open questions
 - **What happens to the pages of a scene that moves?** Their text can't keep its page numbers and
-  also read in the new order. The order wins: the scene is reissued at its new place, and the pages
-  that it left are reissued blank.
+  also read in the new order. The order wins, and as many pages stay as it allows. So of a long scene
+  and a short one that change places, the short one is reissued at its new place, whichever of them
+  the writer moved. The pages that it left are reissued blank.
 - **What if a name would be stranded in front of a page that hasn't changed?** That can happen when a
   rewrite cuts the start of a speech that runs over two pages. The name and its first words go
   on one page, so the second page has then changed, and is reissued.
@@ -27,8 +28,8 @@
   since those would make one page's contents depend on another's.
 - A page is unchanged if its words are, even where an earlier edit would now wrap them differently.
   Splitting or joining a paragraph right at a page break changes the second page.
-- If two unchanged pages have swapped places, one of them is reissued. A page whose words also come
-  elsewhere in the script, such as one stock reply, is only looked for near where it was.
+- A page whose words also come elsewhere in the script, such as one stock reply, is only looked for
+  near where it was, and next to its unchanged neighbors.
 - Text stays on its page where it fits. Overflow goes on the blank pages that follow, or on the next
   page if that has changed too and has room, and otherwise on new lettered pages.
 - Text that's added between two unchanged pages gets a lettered page, even if they have room. So does

@@ -88,6 +88,16 @@ test "a name that the issued script strands is mended" {
   expect sheets_for(stranded, text).map(page => page.lines.size) == [1, 2]
 }
 
+test "when a long scene and a short one change places, the long one's pages stay" {
+  speeches = List.filled_by(6, at => List.filled_by(250, word => "s{at}.{word}").join(" "))
+  long = "#1\n" + speeches.map(speech => "@A\n{speech}\n").join("")
+  short = "#2\n" + List.filled_by(16, at => "@B\nSöz {at}.\n").join("")
+  pages = first_pages(draft.parse(long + short))
+  sheets = sheets_for(pages, draft.parse(short + long))
+  expect pages.size == 7
+  expect sheets.map(sheet => "{sheet.label}") == ["0A", "6", "7"]
+}
+
 // The generated tests below work on the text alone, and know nothing of how pages are matched.
 
 // The text of some lines, with a newline and the kind's code in front of each paragraph.
@@ -145,6 +155,31 @@ fn between_kept(previous: [Page], index: Size, pages: [Page]) -> List<Page> {
   })
 }
 
+// The samples repeat their directions, so a page with nothing else can't be told from another.
+fn is_recognizable(page: Page) -> Bool { page.lines.any(line => line.kind is not :direction) }
+
+// Where the new pages have the text of each earlier one, leaving out those that have changed.
+fn unchanged_positions(previous: [Page], pages: [Page]) -> List<Size> {
+  text = flat(pages.flat_map(page => page.lines))
+  previous.filter(is_recognizable).filter_map(page => text.find_bytes(flat(page.lines)))
+}
+
+// The most of these that can be picked in rising order.
+fn most_in_order(positions: [Size]) -> Int {
+  var best = List.filled(positions.size, 1)
+  for last in 0..positions.size {
+    for before in 0..last {
+      if positions[before] < positions[last] { best[last] = max(best[last], best[before] + 1) }
+    }
+  }
+
+  best.max() else 0
+}
+
+fn kept_count(previous: [Page], pages: [Page]) -> Int {
+  previous.count(page => not page.lines.is_empty() and pages.has(page))
+}
+
 type Height = Int where 5 <= it <= 20
 type Opening = List<Block> where it.size <= 20
 type Night = List<Edit> where it.size <= 6
@@ -168,19 +203,54 @@ test "night after night, every issue passes its check, and no untouched page goe
     expect issued.pages.all(page => height(page.lines) <= max_height)
     expect sheets_for(issued.pages, text, max_height).is_empty()
 
-    // Two pages that have swapped places can't both stay. Text may move, and so may a notice.
-    is_in_order = not edits.any(change => change is :move(_, _))
-      and pages.all(page => page.lines.all(line => line.kind is not :omitted))
+    // Two pages that have swapped places can't both stay, but as many as can, do.
+    positions = unchanged_positions(pages, issued.pages)
+    expect kept_count(pages, issued.pages) >= most_in_order(positions)
 
+    is_in_order = positions.is_sorted()
     for index, page in pages {
-      // The samples repeat their directions, so a page with nothing else can't be told from
-      // another.
-      if page.lines.all(line => line.kind is :direction) or issued.pages.has(page) { continue }
+      if not is_recognizable(page) or issued.pages.has(page) { continue }
       others = if is_in_order { issued.pages } else { between_kept(pages, index, issued.pages) }
       expect not flat(others.flat_map(other => other.lines)).contains(flat(page.lines))
     }
 
     pages = issued.pages
+  }
+}
+
+type Blocks = List<Block> where 1 <= it.size <= 6
+type Scenes = List<Blocks> where 2 <= it.size <= 7
+
+// The scenes are numbered from 1, and have no other headings inside them.
+fn numbered(scenes: [Blocks]) -> List<List<Paragraph>> {
+  List.filled_by(scenes.size, index => {
+    var paragraphs = Block.heading.paragraphs(index + 1)
+    for at, block in scenes[index] {
+      if block is not :heading { paragraphs.append(block.paragraphs(100 * (index + 1) + at)) }
+    }
+
+    paragraphs
+  })
+}
+
+fn issued_pages(pages: [Page], scenes: [List<Paragraph>], max_height: Size) -> List<Page> {
+  text = scenes.flat_map(scene => scene)
+  Issue.checked(pages, text, sheets_for(pages, text, max_height)).pages
+}
+
+test "when scenes change places, no more pages go out than the new order needs" (
+  drawn: Scenes,
+  moves: [(u8, u8); 3],
+  max_height: Height,
+) {
+  var scenes = numbered(drawn)
+  var pages = first_pages(scenes.flat_map(scene => scene), max_height)
+  for (from, to) in moves {
+    scene = scenes.remove(from % drawn.size)
+    scenes.insert(to % drawn.size, scene)
+    next = issued_pages(pages, scenes, max_height)
+    expect kept_count(pages, next) >= most_in_order(unchanged_positions(pages, next))
+    pages = next
   }
 }
 

@@ -1,27 +1,63 @@
 // Finds the issued pages whose words the new text still has. It compares words and not lines, since
 // an edit rewraps the rest of its paragraph, which may run on to a page that hasn't changed.
 import ./alignment { Alignment, Span }
-import ./paging { strands_name }
+import ./chains { Place }
+import ./concordance { has_page_at }
 import ./script { Piece }
-
-// Where a page is looked for. Each search is made for all pages before the next, so that a page
-// doesn't take text to which another has a better claim.
-type Search =
-  | as_expected
-  | nearby    // The page begins inside a paragraph that changed, or with a speech that recurs.
-  | anywhere  // Other text has moved past the page.
+import ./sure_places
 
 // For each page, given as its span of the old words, where it is among the new ones. That's none if
-// it has changed or is blank. The places are in order and don't overlap.
+// it has changed, is blank, or has to give way to pages that it has changed places with. The places
+// are in order and don't overlap.
 pub fn find_pages(
   pages: [Span],
   old_words: [Piece],
   new_words: [Piece],
   alignment: Alignment,
 ) -> List<Span?> {
-  var found = List<Span?>()
-  found.grow_to(pages.size, none)
+  // A page with just a stock reply could match far away by chance, and drive the text between
+  // there and here off its own pages. So it's only looked for close by, unless it's sure.
+  close = find_close_by(pages, old_words, new_words, alignment)
+  var places = sure_places.find(pages, old_words, new_words)
+  for page, place in close {
+    if place is some(span) {
+      places.push(Place { page, start: span.start, end: span.end })
+    }
+  }
 
+  // The alignment keeps the most paragraphs, which needn't be the most pages. It only settles ties.
+  kept = chains.longest(places, place => {
+    wanted = close[place.page]?.start else alignment.expected(pages[place.page].start)
+    (place.start - wanted).abs()
+  })
+
+  var found = none_found(pages.size)
+  for place in kept {
+    found[place.page] = Span { start: place.start, end: place.end }
+  }
+
+  found
+}
+
+fn none_found(page_count: Size) -> List<Span?> {
+  var found = List<Span?>()
+  found.grow_to(page_count, none)
+  found
+}
+
+// Where a page is looked for. Each search is made for all pages before the next, so that a page
+// doesn't take text to which another has a better claim.
+type Search =
+  | as_expected
+  | nearby  // The page begins inside a paragraph that changed, or with a speech that recurs.
+
+fn find_close_by(
+  pages: [Span],
+  old_words: [Piece],
+  new_words: [Piece],
+  alignment: Alignment,
+) -> List<Span?> {
+  var found = none_found(pages.size)
   for search in Search.all {
     limits = next_starts(found, new_words.size)
     var taken: Size = 0
@@ -59,33 +95,13 @@ fn find_page(
   (first, last) = match search {
     :as_expected => (expected, expected)
     :nearby => (alignment.reach(page.start).start - words.size, alignment.reach(page.end - 1).end)
-    :anywhere => (free.start, free.end)
   }
 
-  starts = places(words, new_words, max(first, free.start), min(last, free.end - words.size))
-  start = try starts.min_by(each_start => (each_start - expected).abs())
-
-  // A page with just a stock reply could match far away by chance, and drive the text between
-  // there and here off its own pages.
-  if search is :anywhere and places(words, old_words, 0, old_words.size - words.size).size > 1 {
-    return none
-  }
-
-  Span { start, end: start + words.size }
-}
-
-// The positions from `first` to `last` at which the text has this page. A place that would part a
-// name from its speech doesn't count.
-fn places(page: [Piece], text: [Piece], first: Size, last: Int) -> List<Size> {
   var starts = List<Size>()
-  for start in first..=last {
-    end = start + page.size
-    if text[start..end] == page
-        and not strands_name(text[..start])
-        and not strands_name(text[..end]) {
-      starts.push(start)
-    }
+  for start in max(first, free.start)..=min(last, free.end - words.size) {
+    if has_page_at(new_words, words, start) { starts.push(start) }
   }
 
-  starts
+  start = try starts.min_by(each_start => (each_start - expected).abs())
+  Span { start, end: start + words.size }
 }

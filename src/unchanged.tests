@@ -45,3 +45,12 @@ test "an edit among identical pages changes only its own page" {
 test "a page that would follow a stranded name isn't kept" {
   expect starts("#1\n@A\na|\nb", "#1\n@A\nb") == "- -"
 }
+
+test "two pages stay, though the one that passes them has more paragraphs" {
+  expect starts("#1|\na|\nb|\nc\nd\ne", "#1\nc\nd\ne\na\nb") == "0 4 5 -"
+}
+
+test "pages that a flashback repeats count too, and stay with their scene" {
+  before = "#1|\na|\nx|\ny|\nb\nc\nd|\ne\nf|\n#2\nx\ny"
+  expect starts(before, "#1\nb\nc\nd\ne\nf\na\nx\ny\n#2\nx\ny") == "0 6 7 8 - - 9"
+}
