@@ -4,9 +4,7 @@
 // first spoken one. Names and single words recur so often that they would match by chance.
 import diff
 import ./paging { strands_name }
-import ./script { Piece }
-
-pub data Span { start: Size, end: Size } where start <= end
+import ./script { Piece, Span }
 
 pub type Alignment { passages: List<Passage> }
 

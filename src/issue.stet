@@ -1,5 +1,6 @@
 // An issue is what goes out to the crew: some sheets, and the script that they make of the previous
 // one. It can only be made here, by checking the sheets, so whatever proposes them needs no proof.
+import ./keeping_check { keeps_most_pages, repeats_page }
 import ./labels { Label }
 import ./legacy { OldReader }
 import ./notice_check { are_in_place, marks_cut_scenes }
@@ -21,6 +22,7 @@ pub type Issue {
   claim marks_cut_scenes(paragraphs_of(@pages), paragraphs_of(@previous), @draft)
   claim are_in_place(paragraphs_of(@pages), paragraphs_of(@previous))
   claim every sheet in @sheets { not repeats_page(sheet, @previous) }
+  claim keeps_most_pages(@previous, @pages)
   claim every page in @pages { keeps_names_with_speeches(page.lines) }
 
 pub table FailedCheck | message: Str {
@@ -30,6 +32,7 @@ pub table FailedCheck | message: Str {
   wrong_notices       | "the notices don't match the scenes that were cut"
   misplaced_notice    | "a notice doesn't stand where its scene did"
   needless_sheet      | "a sheet repeats the page that it replaces"
+  unchanged_page      | "a page that hasn't changed would be reissued or renumbered"
   stranded_name       | "a speaker's name is parted from the speech"
   misread             | "the old reader doesn't read the assembled script as it was written"
 }
@@ -60,6 +63,7 @@ pub fn Issue.checked(
   if not are_in_place(text, issued_text) { fail FailedCheck.misplaced_notice }
 
   if sheets.any(sheet => repeats_page(sheet, previous)) { fail FailedCheck.needless_sheet }
+  if not keeps_most_pages(previous, pages) { fail FailedCheck.unchanged_page }
   if not pages.all(page => keeps_names_with_speeches(page.lines)) { fail FailedCheck.stranded_name }
 
   // The reader also refuses a page that's too long or too wide.
@@ -144,10 +148,6 @@ fn has_next_revision(sheets: [Page], previous: [Page]) -> Bool {
 // Notices are no part of a draft.
 fn has_text(text: [Paragraph], draft: [Paragraph]) -> Bool {
   text.filter(paragraph => paragraph.kind is not :omitted) == draft
-}
-
-fn repeats_page(sheet: Page, previous: [Page]) -> Bool {
-  previous.any(page => page.label == sheet.label and page.lines == sheet.lines)
 }
 
 // In a draft, only directions come between a name and its first spoken line.

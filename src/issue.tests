@@ -45,6 +45,13 @@ test "a sheet that changes nothing is refused" {
   expect checked("#1\na\nb", [page(2, [(:action, "b")])]) fails :needless_sheet
 }
 
+test "an unchanged page that goes out with other text, or under another number, is refused" {
+  expect checked("#1\na\nx\nb", [page(2, [(:action, "x"), (:action, "b")])]) fails :unchanged_page
+
+  renumbered = [page(2, [(:action, "x")]), page(2, [(:action, "b")], [1])]
+  expect checked("#1\na\nx\nb", renumbered) fails :unchanged_page
+}
+
 test "a stranded name is refused, with or without a direction" {
   speech = page(2, [(:speech, "x")])
   expect checked("#1\na\n@A\nx", [page(1, [(:speaker, "A")], [1]), speech]) fails :stranded_name

@@ -1,11 +1,11 @@
 // Fits a new draft onto a locked script's pages, and proposes the sheets to issue.
-import ./alignment { Alignment, Span }
+import ./alignment { Alignment }
 import ./labels { Label }
 import ./notices
 import ./paging { height, page_height, paginate, strands_name }
 import ./script { Page, Paragraph, Piece, paragraphs_of }
 import ./unchanged
-import ./wrapping { words_of_lines, words_of_paragraphs, wrap }
+import ./wrapping { words_by_page, words_of_lines, words_of_paragraphs, wrap }
 
 // The sheets so far, and the pages of text that are still waiting for a number.
 type Sheets {
@@ -60,18 +60,6 @@ pub fn sheets_for(
   sheets.issued
 }
 
-// All of a script's words, and the span of them that each page has.
-fn words_by_page(pages: [Page]) -> (List<Piece>, List<Span>) {
-  var words = List<Piece>(), spans = List<Span>()
-  for page in pages {
-    start = words.size
-    words.append(words_of_lines(page.lines))
-    spans.push(Span { start, end: words.size })
-  }
-
-  (words, spans)
-}
-
 // The last place from `start` up to `wanted` where a page may end, or else `start`.
 fn allowed_break(words: [Piece], start: Size, wanted: Size) -> Size {
   var end = max(start, wanted)
@@ -98,7 +86,7 @@ fn Sheets.refill(edit self, page: Page, page_before: Label, take own: List<Piece
   }
 
   lines = @waiting.pop_front() else []
-  if lines != page.lines {
+  if words_of_lines(lines) != words_of_lines(page.lines) {
     @issued.push(Page { label: page.label, revision: @revision, lines })
   }
 }

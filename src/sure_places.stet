@@ -1,9 +1,8 @@
 // Says where the new text surely has an issued page, however far away that is. The same words may
 // also turn up by chance, if they're just a stock reply.
-import ./alignment { Span }
 import ./chains { Place }
 import ./concordance { Concordance, has_page_at }
-import ./script { Piece }
+import ./script { Piece, Span }
 
 // The new text has this page's words at this place, and the old text had them only on this page.
 pub spec fn is_unmistakable(

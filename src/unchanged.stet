@@ -1,9 +1,9 @@
 // Finds the issued pages whose words the new text still has. It compares words and not lines, since
 // an edit rewraps the rest of its paragraph, which may run on to a page that hasn't changed.
-import ./alignment { Alignment, Span }
+import ./alignment { Alignment }
 import ./chains { Place }
 import ./concordance { has_page_at }
-import ./script { Piece }
+import ./script { Piece, Span }
 import ./sure_places
 
 // For each page, given as its span of the old words, where it is among the new ones. That's none if

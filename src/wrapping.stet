@@ -1,5 +1,5 @@
 // Splits text into words, and sets words into lines that fit their columns.
-import ./script { Paragraph, Piece }
+import ./script { Page, Paragraph, Piece, Span }
 
 pub fn words_of_paragraphs(paragraphs: [Paragraph]) -> List<Piece> {
   paragraphs.flat_map(paragraph => split(Piece { kind: paragraph.kind, text: paragraph.text }))
@@ -7,6 +7,18 @@ pub fn words_of_paragraphs(paragraphs: [Paragraph]) -> List<Piece> {
 
 // Lines give back the words that they were set from.
 pub fn words_of_lines(lines: [Piece]) -> List<Piece> { lines.flat_map(line => split(line)) }
+
+// All of a script's words, and the span of them that each page has.
+pub fn words_by_page(pages: [Page]) -> (List<Piece>, List<Span>) {
+  var words = List<Piece>(), spans = List<Span>()
+  for page in pages {
+    start = words.size
+    words.append(words_of_lines(page.lines))
+    spans.push(Span { start, end: words.size })
+  }
+
+  (words, spans)
+}
 
 // A run of letters that's wider than the column counts as several words.
 fn split(piece: Piece) -> List<Piece> {
