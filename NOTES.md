@@ -37,7 +37,8 @@
 - After 12Z comes 12ZA.
 - A page whose text is all gone is reissued once, saying that it's omitted, and keeps its number.
 - A notice reads "12 OMITTED", and stands where its scene did. New scenes go on either side of it by
-  their numbers. A scene that's given a new number counts as cut and added.
+  their numbers, even if that changes the notice's page. When scenes change places, it stays among
+  those whose pages stay. A scene that's given a new number counts as cut and added.
 - A sheet shows the revision that issued it. A draft that changes nothing gives an empty sheets.txt,
   and uses up no revision number.
 - Spaces at the ends of a draft's lines, its line endings, and whether a letter such as ş is stored

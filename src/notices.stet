@@ -1,27 +1,38 @@
 // Leaves a notice where a scene was cut.
-import diff
-import ./script { Paragraph, comes_before, scene_numbers }
+import ./script { Page, Paragraph, comes_before, paragraphs_of, scene_numbers }
+import ./staying { Scene }
 
-// The draft, with a notice for each scene of the issued text that it leaves out.
-pub fn with_notices(issued: [Paragraph], draft: [Paragraph]) -> List<Paragraph> {
+// The draft, with a notice for each scene of the issued script that it leaves out.
+pub fn with_notices(previous: [Page], draft: [Paragraph]) -> List<Paragraph> {
+  issued = paragraphs_of(previous)
   old_scenes = scenes_of(issued)
   new_scenes = scenes_of(draft)
   old_numbers = scene_numbers(issued)
   new_numbers = scene_numbers(draft)
+  known = Set<Text>.of(old_numbers)
   remaining = Set<Text>.of(new_numbers)
+  page_openers = notices_that_open_pages(previous)
 
-  // A notice keeps its place among the scenes that stay, and goes among new ones by number.
+  // A notice keeps its place among the scenes that stay.
   var text = List<Paragraph>(), old_done: Size = 0, new_done: Size = 0
-  end = Move { before: old_scenes.size, after: new_scenes.size }
-  for next in staying_scenes(old_numbers, new_numbers) + [end] {
+  end = Scene { before: old_scenes.size, after: new_scenes.size }
+  for next in staying.scenes(previous, old_numbers, draft) + [end] {
     var waiting = Deque<Size>()
     for cut in old_done..next.before {
       if not remaining.has(old_numbers[cut]) { waiting.push_back(cut) }
     }
 
     for added in new_done..next.after {
+      // A new scene goes among the notices by its number. One that has moved here goes in at a page
+      // break, so that it parts no notice from its page.
       while waiting.first() is some(cut) {
-        if comes_before(new_numbers[added], old_numbers[cut]) { break }
+        goes_in_front = if known.has(new_numbers[added]) {
+          page_openers.has(old_numbers[cut])
+        } else {
+          comes_before(new_numbers[added], old_numbers[cut])
+        }
+
+        if goes_in_front { break }
         text.push(notice(old_scenes[cut][0], old_numbers[cut]))
         _ = waiting.pop_front()
       }
@@ -37,42 +48,15 @@ pub fn with_notices(issued: [Paragraph], draft: [Paragraph]) -> List<Paragraph> 
   text
 }
 
-// A scene's position among the issued scenes, and among the draft's.
-type Move { before: Size, after: Size }
-
-// The scenes that count as not having moved, in order. Any other scene that's in both lists has
-// changed places with one of these.
-fn staying_scenes(old_numbers: [Text], new_numbers: [Text]) -> List<Move> {
-  var matched = List<Move>()
-  for change in diff.items(old_numbers, new_numbers) {
-    if change is :same(before, after) { matched.push(Move { before, after }) }
+fn notices_that_open_pages(pages: [Page]) -> Set<Text> {
+  var numbers = Set<Text>()
+  for page in pages {
+    if page.lines.first() is some(line) and line.kind is :omitted {
+      numbers.add(line.text.cut(' ').0)
+    }
   }
 
-  // A long diff may miss some.
-  those_in_order(matched + moves(old_numbers, new_numbers))
-}
-
-fn moves(old_numbers: [Text], new_numbers: [Text]) -> List<Move> {
-  var places = Map<Text, Size>(), all = List<Move>()
-  for after, number in new_numbers { places[number] = after }
-  for before, number in old_numbers {
-    if places.get(number) is some(after) { all.push(Move { before, after }) }
-  }
-
-  all
-}
-
-// Takes each scene that's in order with those that were taken before it.
-fn those_in_order(candidates: [Move]) -> List<Move> {
-  var taken = List<Move>()
-  for scene in candidates {
-    at = taken.partition_point(other => other.before < scene.before)
-    if at > 0 and taken[at - 1].after >= scene.after { continue }
-    if at < taken.size and taken[at].after <= scene.after { continue }
-    taken.insert(at, scene)
-  }
-
-  taken
+  numbers
 }
 
 // Each scene starts with its heading, or is just a notice.

@@ -1,12 +1,16 @@
 import random
 import ./draft
 import ./notice_check { are_in_place, marks_cut_scenes }
+import ./paging { first_pages }
 
 // Takes drafts as lists of scene numbers, and shows the last one with its notices in brackets.
 fn after_drafts(drafts: [Str]) -> Text {
   var text = List<Paragraph>()
   for numbers in drafts {
-    text = with_notices(text, draft.parse(numbers.words().map(number => "#{number}\nx\n").join("")))
+    text = with_notices(
+      first_pages(text),
+      draft.parse(numbers.words().map(number => "#{number}\nx\n").join("")),
+    )
   }
 
   text
@@ -38,7 +42,7 @@ test "a scene that moves leaves no notice, and doesn't take one along" {
 
 test "an issued notice keeps its wording" {
   issued = Paragraph { kind: :omitted, text: "1 İPTAL" }
-  expect with_notices([issued], draft.parse("#2"))[0] == issued
+  expect with_notices(first_pages([issued]), draft.parse("#2"))[0] == issued
 }
 
 type Number = Int where 1 <= it <= 12
@@ -55,7 +59,7 @@ test "however scenes are cut, added and moved, the notices pass their check" (
   var issued = headings(locked.map(number => Int(number)))
   for numbers in drafts {
     scenes = headings(Set.of(numbers).map(number => Int(number)))
-    text = with_notices(issued, scenes)
+    text = with_notices(first_pages(issued, 3), scenes)
     expect text.filter(paragraph => paragraph.kind is not :omitted) == scenes
     expect marks_cut_scenes(text, issued, scenes) and are_in_place(text, issued)
     issued = text
@@ -67,5 +71,5 @@ test "so they do when more has changed than a diff looks at closely" {
   issued = headings(numbers)
   numbers.retain(number => number % 7 != 0)
   for first in 0..numbers.size - 4 by 4 { rng.shuffle(edit numbers[first..first + 4]) }
-  expect are_in_place(with_notices(issued, headings(numbers)), issued)
+  expect are_in_place(with_notices(first_pages(issued), headings(numbers)), issued)
 }

@@ -3,7 +3,7 @@ import ./alignment { Alignment }
 import ./labels { Label }
 import ./notices
 import ./paging { height, page_height, paginate, strands_name }
-import ./script { Page, Paragraph, Piece, paragraphs_of }
+import ./script { Page, Paragraph, Piece }
 import ./unchanged
 import ./wrapping { words_by_page, words_of_lines, words_of_paragraphs, wrap }
 
@@ -24,7 +24,7 @@ pub fn sheets_for(
   draft: [Paragraph],
   max_height: Size = page_height,
 ) -> List<Page> {
-  words = words_of_paragraphs(notices.with_notices(paragraphs_of(previous), draft))
+  words = words_of_paragraphs(notices.with_notices(previous, draft))
   (old_words, old_spans) = words_by_page(previous)
   aligned = Alignment(old_words, words)
   kept = unchanged.find_pages(old_spans, old_words, words, aligned)

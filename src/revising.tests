@@ -98,6 +98,24 @@ test "when a long scene and a short one change places, the long one's pages stay
   expect sheets.map(sheet => "{sheet.label}") == ["0A", "6", "7"]
 }
 
+test "a notice stays on its page when more scenes, but fewer pages, move past it" {
+  first = "#1 a b c d e f #2 x #3 #4 h"
+  second = "#1 a b c d e f #3 #4 h"  // 1[1,a,b] 2[c,d,e] 3[f,2 OMITTED] 4[3,4,h]
+  expect revised([first, second, "#3 #4 h #1 a b c d e f"]) == "0A[3,4,h] 4[]"
+}
+
+test "a scene that moves doesn't part a notice from the end of its page" {
+  first = "#1 a b #2 c d e #3 x #4 p q"
+  second = "#1 a b #2 c d e #4 p q"  // 1[1,a,b] 2[2,c,d] 3[e,3 OMITTED] 4[4,p,q]
+  expect revised([first, second, "#2 c d e #1 a b #4 p q"]) == "1[] 3A[1,a,b]"
+}
+
+test "nor from the top of its page" {
+  first = "#1 a b #2 #3 p q r s #4 y z"
+  second = "#1 a b #3 p q r s #4 y z"  // 1[1,a,b] 2[2 OMITTED,3,p] 3[q,r,s] 4[4,y,z]
+  expect revised([first, second, "#1 a b #4 y z #3 p q r s"]) == "1A[4,y,z] 4[]"
+}
+
 // The generated tests below work on the text alone, and know nothing of how pages are matched.
 
 // The text of some lines, with a newline and the kind's code in front of each paragraph.
@@ -207,7 +225,12 @@ test "night after night, every issue passes its check, and no untouched page goe
     positions = unchanged_positions(pages, issued.pages)
     expect kept_count(pages, issued.pages) >= most_in_order(positions)
 
-    is_in_order = positions.is_sorted()
+    // If none have swapped, all stay. The positions can't show a swap with a page of directions.
+    may_have_moved = edits.any(change => change is :move(_, _))
+      or pages.any(page => page.lines.any(line => line.kind is :omitted))
+    has_hidden_page = pages.any(page => not (page.lines.is_empty() or is_recognizable(page)))
+    is_in_order = not may_have_moved or (positions.is_sorted() and not has_hidden_page)
+
     for index, page in pages {
       if not is_recognizable(page) or issued.pages.has(page) { continue }
       others = if is_in_order { issued.pages } else { between_kept(pages, index, issued.pages) }
@@ -250,6 +273,33 @@ test "when scenes change places, no more pages go out than the new order needs" 
     scenes.insert(to % drawn.size, scene)
     next = issued_pages(pages, scenes, max_height)
     expect kept_count(pages, next) >= most_in_order(unchanged_positions(pages, next))
+    pages = next
+  }
+}
+
+fn without_notices(pages: [Page]) -> List<Page> {
+  pages.map(page => Page { ..page, lines: page.lines.filter(line => line.kind is not :omitted) })
+}
+
+// The count that's expected comes from the draft alone, wherever the notices were put.
+test "nor does a notice cost a page when scenes change places" (
+  drawn: Scenes,
+  nights: [(Bool, u8, u8); 5],
+  max_height: Height,
+) {
+  var scenes = numbered(drawn + drawn)
+  var pages = first_pages(scenes.flat_map(scene => scene), max_height)
+  for (is_cut, from, to) in nights {
+    scene = scenes.remove(from % scenes.size)
+    if not is_cut or scenes.size < 2 { scenes.insert(to % (scenes.size + 1), scene) }
+    next = issued_pages(pages, scenes, max_height)
+
+    positions = unchanged_positions(without_notices(pages), without_notices(next))
+    notice_pages = pages.count(page => {
+      not page.lines.is_empty() and page.lines.all(line => line.kind is :omitted)
+    })
+
+    expect kept_count(pages, next) >= most_in_order(positions) + notice_pages
     pages = next
   }
 }
