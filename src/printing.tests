@@ -32,3 +32,10 @@ test "a blank page says that nothing is missing" {
   page = Page { label: Label { number: 4 }, revision: 1, lines: [] }
   expect printed([page]).ends_with(" 4.\n\n(PAGE 4 OMITTED)\n\x0c")
 }
+
+test "each page has its own piece of paper, and no page means no paper" {
+  pages = List.filled_by(3, at => Page { label: Label { number: at + 1 }, revision: 0, lines: [] })
+  expect printed(pages) == pages.map(page => printed([page])).join("")
+  expect printed(pages).bytes.count(byte => byte == form_feed) == 3
+  expect printed([]) == ""
+}
