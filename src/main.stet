@@ -10,7 +10,7 @@ import ./draft
 import ./issue { FailedCheck, Issue }
 import ./legacy { NotAScript, OldReader, OldWriter }
 import ./paging { NoRoomForSpeech }
-import ./printing
+import ./printing { is_printout }
 import ./revising
 import ./script { Page, Paragraph }
 import ./summary
@@ -68,21 +68,48 @@ fn read_issued(file: cli.File) -> List<Page> {
 
 // The folder appears whole or not at all, and never replaces one that's there.
 fn save(checked: Issue, folder: cli.File) {
-  contents: List<(Text, Text)> = [
-    ("script.lsp", checked.file),
-    ("script.txt", printing.printed(checked.pages)),
-    ("sheets.txt", printing.printed(checked.sheets)),
-  ]
+  claim never uses files except [file_trees.save_tree_with, add_files]
+  claim before add_files(_, issued) { identical(issued, checked) }
+  claim if succeeds { add_files returned _ }
+  claim before file_trees.save_tree_with(_, options, _) { not options.replace_target }
 
   options = system.TreeOptions { max_total_bytes: Size.largest(), mode: 0o666 }
-  file_trees.save_tree_with(folder.path(), options, (edit tree) => {
-    for (name, text) in contents { tree.add_file(name, add => add(text)) }
-  }) catch e {
+  file_trees.save_tree_with(
+    folder.path(),
+    options,
+    (edit tree) => add_files(edit tree, checked),
+  ) catch e {
     fail Failure { exit_code: bad_file, message: "{folder}: {e}" }
   }
 }
 
+// The crew gets the pages that were checked, with all of their words.
+fn add_files(edit tree: file_trees.TreeWriter, checked: Issue) {
+  claim never uses files except [add_file]
+  claim before add_file(_, name, text) {
+    (name == "script.lsp" and text == checked.file)
+      or (name == "script.txt" and is_printout(text, checked.pages))
+      or (name == "sheets.txt" and is_printout(text, checked.sheets))
+  }
+
+  claim if succeeds {
+    add_file(name: "script.lsp") returned _
+      and add_file(name: "script.txt") returned _
+      and add_file(name: "sheets.txt") returned _
+  }
+
+  add_file(edit tree, "script.lsp", checked.file)
+  add_file(edit tree, "script.txt", printing.printed(checked.pages))
+  add_file(edit tree, "sheets.txt", printing.printed(checked.sheets))
+}
+
+fn add_file(edit tree: file_trees.TreeWriter, name: Str, text: Str) {
+  tree.add_file(name, add => add(text))
+}
+
 fn lock(draft_file: cli.File, folder: cli.File) {
+  claim before Console.print(_) { save returned _ }
+
   paragraphs = read_draft(draft_file)
   first = Issue.checked([], paragraphs, paging.first_pages(paragraphs))
   save(first, folder)
@@ -90,6 +117,8 @@ fn lock(draft_file: cli.File, folder: cli.File) {
 }
 
 fn revise(script_file: cli.File, draft_file: cli.File, folder: cli.File) {
+  claim before Console.print(_) { save returned _ }
+
   previous = read_issued(script_file)
   paragraphs = read_draft(draft_file)
   revised = Issue.checked(previous, paragraphs, revising.sheets_for(previous, paragraphs))

@@ -5,8 +5,13 @@ import ./word_lemmas { blanks_add_no_words, ends_word, words_add_up }
 const page_width = 60
 const form_feed: u8 = 0x0c
 
+// The old reader refuses a page with a form feed in it.
+pub spec fn is_printout(text: [u8], pages: [Page]) -> Bool {
+  not pages.all(has_no_form_feed) or shows(text, pages)
+}
+
 // There's a sheet of paper for each page, in order, with just that page's words.
-pub spec fn shows(text: [u8], pages: [Page]) -> Bool {
+spec fn shows(text: [u8], pages: [Page]) -> Bool {
   papers = text.parts(form_feed)
   papers.size == pages.size + 1 and papers[pages.size].is_empty() and every at, page in pages {
     papers[at].word_list() == top_words(page) + words_of(page.lines)
@@ -21,12 +26,12 @@ spec fn top_words(page: Page) -> List<List<u8>> {
 
 spec fn words_of(lines: [Piece]) -> List<List<u8>> { lines.flat_map(line => line.text.word_list()) }
 
-pub fn has_no_form_feed(page: Page) -> Bool {
+fn has_no_form_feed(page: Page) -> Bool {
   page.lines.all(line => not line.text.bytes.has(form_feed))
 }
 
 pub fn printed(pages: [Page]) -> Text {
-  claim if pages.all(has_no_form_feed) { shows(result, pages) }
+  claim is_printout(result, pages)
 
   var text = ""
   for at, page in pages {

@@ -14,6 +14,7 @@ test "a page has its revision and number at the top, and each kind of line at it
     ],
   }
 
+  expect has_no_form_feed(page)
   expect printed([page]) == """
     Revision 3                                              12A.
 
