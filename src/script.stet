@@ -43,11 +43,20 @@ pub fn comes_before(first: Str, second: Str) -> Bool {
   (first.skip(0, digits), first) < (second.skip(0, digits), second)
 }
 
-// The text that these pages have, with each wrapped paragraph joined up again.
+// The text that these pages have, with each wrapped paragraph joined up again. The checks
+// read the pages through this, so it has to lose nothing and add nothing.
 pub fn paragraphs_of(pages: [Page]) -> List<Paragraph> {
+  claim text_of_paragraphs(result) == pages.flat_map(page => text_of_lines(page.lines))
+
   var paragraphs = List<Paragraph>()
-  for page in pages {
-    for line in page.lines {
+  for index, page in pages {
+    invariant text_of_paragraphs(paragraphs)
+      == pages[..index].flat_map(page => text_of_lines(page.lines))
+
+    spec earlier = text_of_paragraphs(paragraphs)
+    for at, line in page.lines {
+      invariant text_of_paragraphs(paragraphs) == earlier + text_of_lines(page.lines[..at])
+
       if line.continues and paragraphs.last() is some(last) and last.kind == line.kind {
         paragraphs[paragraphs.size - 1].text.add(line.text)
       } else {
@@ -58,3 +67,14 @@ pub fn paragraphs_of(pages: [Page]) -> List<Paragraph> {
 
   paragraphs
 }
+
+// Each byte of the text, with the kind of paragraph that it's in.
+spec fn text_of_paragraphs(paragraphs: [Paragraph]) -> List<(Kind, u8)> {
+  paragraphs.flat_map(paragraph => marked(paragraph.kind, paragraph.text))
+}
+
+spec fn text_of_lines(lines: [Piece]) -> List<(Kind, u8)> {
+  lines.flat_map(line => marked(line.kind, line.text))
+}
+
+spec fn marked(kind: Kind, text: [u8]) -> List<(Kind, u8)> { text.map(byte => (kind, byte)) }
