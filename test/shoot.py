@@ -4,6 +4,7 @@
 It runs the built program, $PROGRAM, and looks only at what's printed. It starts in an empty folder.
 """
 
+import bisect
 import os
 import random
 import re
@@ -60,6 +61,12 @@ def printed_pages(path):
     return pages
 
 
+def revisions(path):
+    """Maps each page's number to the revision that's printed on it."""
+    headers = (page.split("\n")[0].split() for page in Path(path).read_bytes().decode().split("\f")[:-1])
+    return {header[-1].rstrip("."): int(header[1]) if header[0] == "Revision" else 0 for header in headers}
+
+
 def position(label):
     number, letters = re.fullmatch(r"(\d+)(\D*)", label).groups()
     return int(number), letters.replace("a", "@")
@@ -69,6 +76,22 @@ def words_on(lines):
     return [(KINDS[len(line) - len(line.lstrip())], word) for line in lines for word in line.split()]
 
 
+def flat(words):
+    return "".join(f" {kind[0]}:{word}" for kind, word in words) + " "
+
+
+def most_that_can_stay(binder, scenes):
+    """Counts the most pages that the new text has in their old order, of those that it has just once."""
+    pages = [flat(words_on(binder[label])) for label in sorted(binder, key=position) if binder[label]]
+    old, new = "".join(page[:-1] for page in pages) + " ", flat(expected_words(scenes))
+    ends = []  # the earliest place where a run of each length can end
+    for page in pages:
+        if old.count(page) == new.count(page) == 1:
+            length = bisect.bisect(ends, new.index(page))
+            ends[length : length + 1] = [new.index(page)]
+    return len(ends)
+
+
 def issue(binder, scenes, command, folder):
     """Runs a command, swaps its sheets into the binder, checks the binder, and returns the sheets."""
     write_draft(scenes)
@@ -76,6 +99,11 @@ def issue(binder, scenes, command, folder):
     sheets = printed_pages(f"{folder}/sheets.txt")
     assert all(binder.get(label) != lines for label, lines in sheets.items()), "a sheet changes nothing"
     assert not binder or all(label in binder or not label.isdigit() for label in sheets), "a new page has no letter"
+
+    earlier = revisions(Path(command[1]).with_name("script.txt")) if binder else {}
+    stamps = dict.fromkeys(sheets, max(earlier.values(), default=-1) + 1)
+    assert revisions(f"{folder}/sheets.txt") == stamps, "a sheet has the wrong revision"
+    assert revisions(f"{folder}/script.txt") == earlier | stamps
 
     binder.update(sheets)
     in_order = sorted(binder.items(), key=lambda page: position(page[0]))
@@ -114,5 +142,17 @@ def shoot(name, scene_count, nights, rewrites):
     assert len(issue(binder, scenes, ["revise", f"{name}{nights}/script.lsp"], f"{name}-last")) == 1
 
 
+def reorder(name, scene_count, drafts):
+    """Moves one scene of a locked script by up to three places, in one draft after another."""
+    scenes, locked = [(str(number + 1), scene()) for number in range(scene_count)], {}
+    issue(locked, scenes, ["lock"], name)
+    for count in range(drafts):
+        moved, at = list(scenes), rng.randrange(scene_count)
+        moved.insert(max(0, at + rng.choice([-3, -2, -1, 1, 2, 3])), moved.pop(at))
+        sheets = issue(dict(locked), moved, ["revise", f"{name}/script.lsp"], f"{name}{count}")
+        assert len(locked.keys() - sheets.keys()) >= most_that_can_stay(locked, moved), "a page could have stayed"
+
+
 shoot("episode", scene_count=80, nights=25, rewrites=12)  # about 130 pages
 shoot("season", scene_count=2400, nights=1, rewrites=1500)  # about 4,000 pages
+reorder("moves", scene_count=12, drafts=40)
