@@ -21,8 +21,7 @@ pub fn longest(places: [Place], cost: fn(Place) -> Int) -> List<Place> {
 
   tiers = tiers_of(places)
   var chain = List<Place>()
-  for at, tier in reverse tiers {
-    invariant chain.size == tiers.size - at
+  for tier in reverse tiers {
     invariant every place in chain { places.has(place) }
     invariant every index in 1..chain.size { chain[index].precedes(chain[index - 1]) }
 

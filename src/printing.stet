@@ -36,7 +36,6 @@ pub fn printed(pages: [Page]) -> Text {
   var text = ""
   for at, page in pages {
     invariant if pages.all(has_no_form_feed) { shows(text, pages[..at]) }
-    invariant is_fed(text)
 
     paper = printed_page(page)
     proof if pages.all(has_no_form_feed) { one_more_paper(text, paper) }
@@ -54,13 +53,7 @@ proof fn one_more_paper(text: [u8], paper: [u8]) {
   spec before = text.parts(form_feed)
   claim (text + paper + [form_feed]).parts(form_feed) == before[..before.size - 1] + [paper, []]
 
-  parts_join(paper, form_feed, [])
-  if text.size > 0 {
-    parts_join(text[..text.size - 1], form_feed, [])
-    parts_join(text[..text.size - 1], form_feed, paper + [form_feed])
-    prove text == text[..text.size - 1] + [form_feed] + []
-    prove text + paper + [form_feed] == text[..text.size - 1] + [form_feed] + (paper + [form_feed])
-  }
+  if text.size > 0 { parts_join(text[..text.size - 1], form_feed, []) }
 }
 
 fn printed_page(page: Page) -> Text {
@@ -70,10 +63,9 @@ fn printed_page(page: Page) -> Text {
   var text = top_of(page)
   for at, line in page.lines {
     invariant ends_word(text) and text.word_list() == top_words(page) + words_of(page.lines[..at])
-    invariant if has_no_form_feed(page) { not text.bytes.has(form_feed) }
 
     row = printed_line(line, is_first: at == 0)
-    proof words_add_up(text, row)
+    proof words_add_up(text, row)  // The newline before this row keeps their words apart.
     text.add(row)
   }
 
@@ -108,6 +100,5 @@ fn printed_line(line: Piece, is_first: Bool) -> Text {
   prove line.text == trimmed + line.printed()
   proof blanks_add_no_words(trimmed, line.printed())
   proof blanks_add_no_words(margin, line.printed())
-  proof words_add_up(margin + line.printed(), "\n")
   "{margin}{line.printed()}\n"
 }

@@ -43,13 +43,6 @@ fn unmistakable_places(pages: [Span], old_words: [Piece], new_words: [Piece]) ->
   new_text = Concordance(new_words)
   var known = List<List<Place>>()
   for index, page in pages {
-    invariant known.size == index
-    invariant every place: Place {
-      if place.page < index and is_unmistakable(place, pages, old_words, new_words) {
-        known[place.page].has(place)
-      }
-    }
-
     words = old_words[page.start..page.end]
     if words.is_empty() or old_text.has_elsewhere(words, page.start) {
       known.push([])

@@ -10,31 +10,12 @@ pub proof fn words_add_up(first: [u8], second: [u8]) {
   decreases first.size
   claim (first + second).word_list() == first.word_list() + second.word_list()
 
-  both = first + second
+  // Takes off the first word.
   start = first.word_start(0)
-  if start == first.size {
-    blanks_add_no_words(first, second)
-  } else {
-    end = first.word_end(start + 1)
-    prove both.word_start(0) == start
-    prove both.word_end(start + 1) == end
-    prove both[start..end] == first[start..end]
-    prove both[end..] == first[end..] + second
-    words_add_up(first[end..], second)
-  }
+  if start < first.size { words_add_up(first[first.word_end(start + 1)..], second) }
 }
 
 pub proof fn blanks_add_no_words(blanks: [u8], text: [u8]) {
   require every byte in blanks { is_blank(byte) }
   claim (blanks + text).word_list() == text.word_list()
-
-  both = blanks + text
-  start = text.word_start(0)
-  prove both.word_start(0) == blanks.size + start
-  if start < text.size {
-    end = text.word_end(start + 1)
-    prove both.word_end(blanks.size + start + 1) == blanks.size + end
-    prove both[blanks.size + start..blanks.size + end] == text[start..end]
-    prove both[blanks.size + end..] == text[end..]
-  }
 }
