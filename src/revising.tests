@@ -71,6 +71,11 @@ test "a name shares a page with what is now the start of its speech" {
   expect revised([speech, "#1 @A (x) (y) s t u v"]) == "1[1] 1A[A,(x),(y),s,t]"
 }
 
+test "a direction with parentheses inside it doesn't count as the start of the speech" {
+  speech = "#1 @A (x(y)) s t u"  // 1[1,A,(x(y)),s] 2[t,u]
+  expect revised([speech, "#1 @A (x(y)) t u"]) == "1[1,A,(x(y)),t] 2[u]"
+}
+
 test "a paragraph's next page stays as it is, though its lines would now wrap differently" {
   words = List.filled_by(40, at => "söz{at}").join(" ")
   expect last_sheets(["#1\n@A\n{words}", "#1\n@A\n{words.replace("söz1 ", "")}"])
