@@ -34,6 +34,31 @@ test "a backslash makes a line plain text" {
   expect parsed("#1\n\\#etiket\n@A\n\\@b\n\\(c)") == ["H 1", "A #etiket", "N A", "S @b", "S (c)"]
 }
 
+type Depth = Int where 0 <= it <= 3
+type Depths = List<Depth> where 1 <= it.size <= 6
+
+// A line with a word at each of these depths of parentheses.
+fn nested_line(depths: [Depth], gap: Str) -> Text {
+  var line = "", open = 0
+  for depth in depths {
+    line.add("{")".repeat(max(open - depth, 0))}{gap}{"(".repeat(max(depth - open, 0))}söz")
+    open = depth
+  }
+
+  line + ")".repeat(open)
+}
+
+test "a line of a speech is spoken only if it has a word outside its parentheses" (
+  first: Depths,
+  second: Depths?,
+) {
+  drawn: List<Depths> = if second is some(depths) { [first, depths] } else { [first] }
+  gap = each(" ", "")
+  line = drawn.map(depths => nested_line(depths, gap)).join(gap)
+  is_spoken = drawn.any(depths => depths.has(0))
+  expect parse("#1\n@A\n{line}\nx")[2].kind == if is_spoken { :speech } else { :direction }
+}
+
 test "another editor's way of saving makes no difference" {
   expect parsed("\u{feff}# 1 DIS\u{327}\r\n\r\n\tx\u{a0} \r\n") == parsed("# 1 DIŞ\nx")
 }
