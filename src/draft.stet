@@ -65,11 +65,23 @@ fn classify(line: Str, is_in_speech: Bool) -> Paragraph {
     '#' => Paragraph { kind: :heading, text: unicode.trim(line[1..]) }
     '@' => Paragraph { kind: :speaker, text: unicode.trim(line[1..]) }
     '\\' => Paragraph { kind: plain, text: unicode.trim(line[1..]) }
-    '(' if is_in_speech and line.find(')') == line.size - 1 => {
-      Paragraph { kind: :direction, text: line }
-    }
+    '(' if is_in_speech and is_in_parentheses(line) => Paragraph { kind: :direction, text: line }
     else => Paragraph { kind: plain, text: line }
   }
+}
+
+// "(a (b))" and "(a) (b)" are, but "(a) b (c)" has a word to say.
+fn is_in_parentheses(line: Str) -> Bool {
+  var depth = 0
+  for char in line.chars {
+    match char {
+      '(' => depth += 1
+      ')' => depth = max(depth - 1, 0)
+      else => if depth == 0 and not char.is_space() { return false }
+    }
+  }
+
+  line.ends_with(")")
 }
 
 fn Reader.problem_with(self, paragraph: Paragraph) -> Problem? {

@@ -34,6 +34,11 @@ test "a backslash makes a line plain text" {
   expect parsed("#1\n\\#etiket\n@A\n\\@b\n\\(c)") == ["H 1", "A #etiket", "N A", "S @b", "S (c)"]
 }
 
+test "a direction's parentheses needn't balance" {
+  direction = each("(gülerek :))", "(a (b)")
+  expect parsed("#1\n@A\n{direction}\n(a b")[2..] == ["D {direction}", "S (a b"]
+}
+
 type Depth = Int where 0 <= it <= 3
 type Depths = List<Depth> where 1 <= it.size <= 6
 
