@@ -68,6 +68,10 @@ test "another editor's way of saving makes no difference" {
   expect parsed("\u{feff}# 1 DIS\u{327}\r\n\r\n\tx\u{a0} \r\n") == parsed("# 1 DIŞ\nx")
 }
 
+test "files that each begin with a byte-order mark can be joined into a draft" {
+  expect parsed("\u{feff}# 1 EV\na\n\u{feff}# 2 YOL\nb\n") == ["H 1 EV", "A a", "H 2 YOL", "A b"]
+}
+
 test "each mistake is reported with its line" {
   expect parse(concat(["#1\n", [0xfe]])) fails Mistake { line_number: 2, problem: :not_utf8 }
   expect parse("#1\na\tb") fails Mistake { line_number: 2, problem: :unprintable }
