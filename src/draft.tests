@@ -72,6 +72,20 @@ test "files that each begin with a byte-order mark can be joined into a draft" {
   expect parsed("\u{feff}# 1 EV\na\n\u{feff}# 2 YOL\nb\n") == ["H 1 EV", "A a", "H 2 YOL", "A b"]
 }
 
+test "what can't be seen at the ends of a line doesn't change how a draft is read" {
+  lines: List<Text> = ["# 1 EV", "a", "@A", "(es)", "b", "\\(c)", "", "d", "#2"]
+  unseen = each("\u{feff}", "\u{200b}", "\u{200d}", "\u{200e}", "\u{2060}", "\u{ad}", " \u{200b} ")
+  at = each(0..lines.size)
+  line = each("{unseen}{lines[at]}", "{lines[at]}{unseen}")
+  expect parsed((lines[..at] + [line] + lines[at + 1..]).join("\n")) == parsed(lines.join("\n"))
+}
+
+test "but an emoji at the end of a line keeps its form" {
+  emoji =
+    each("\u{2764}\u{fe0f}", "\u{1f3f4}\u{e0067}\u{e0062}\u{e0073}\u{e0063}\u{e0074}\u{e007f}")
+  expect parsed("#1\n{emoji}") == ["H 1", "A {emoji}"]
+}
+
 test "each mistake is reported with its line" {
   expect parse(concat(["#1\n", [0xfe]])) fails Mistake { line_number: 2, problem: :not_utf8 }
   expect parse("#1\na\tb") fails Mistake { line_number: 2, problem: :unprintable }
