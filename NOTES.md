@@ -41,8 +41,8 @@
   those whose pages stay. A scene that's given a new number counts as cut and added.
 - A sheet shows the revision that issued it. A draft that changes nothing gives an empty sheets.txt,
   and uses up no revision number.
-- Spaces at the ends of a draft's lines, its line endings, and whether a letter such as ş is stored
-  as one character or two, aren't part of its text. Spaces inside a line are.
+- Spaces and invisible characters at the ends of a draft's lines, its line endings, and whether a
+  letter such as ş is stored as one character or two, aren't part of its text. Those inside a line are.
 - A draft is refused if it has no scenes, text before the first heading, a scene number twice, a name
   with no spoken line, a tab or a control character inside a line, or a name whose directions leave
   no room on the page for the speech.

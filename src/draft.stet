@@ -24,18 +24,26 @@ type Reader {
 
 pub fn parse(file: [u8]) -> List<Paragraph> {
   var reader = Reader {}, line_number = 0
-  without_mark = file.strip_prefix("\u{feff}") else file
-  for bytes in without_mark.split('\n') {
+  for bytes in file.split('\n') {
     line_number += 1
     line = bytes.utf8() else fail Mistake { line_number, problem: :not_utf8 }
 
     // Editors differ in whether ş is one character or two, and that's no reason to reissue a page.
-    reader.add_line(unicode.nfc(unicode.trim(line)), line_number)
+    reader.add_line(unicode.nfc(trimmed(line)), line_number)
   }
 
   reader.end_speech()
   if reader.paragraphs.is_empty() { fail Mistake { line_number: 1, problem: :no_scenes } }
   reader.paragraphs
+}
+
+// A writer can't see a byte-order mark or a zero-width space, and either could hide a line's mark.
+// The invisible characters that choose an emoji's form belong to it, so they stay.
+fn trimmed(text: Str) -> Str {
+  unicode.trim_where(text, char => {
+    is_emoji_form = char is '\u{fe00}'..='\u{fe0f}' | '\u{e0020}'..='\u{e007f}'
+    char.is_space() or (unicode.is_default_ignorable(char) and not is_emoji_form)
+  })
 }
 
 fn Reader.add_line(edit self, line: Str, line_number: Int) {
@@ -62,9 +70,9 @@ fn Reader.end_speech(edit self) {
 fn classify(line: Str, is_in_speech: Bool) -> Paragraph {
   plain: Kind = if is_in_speech { :speech } else { :action }
   match line[0] {
-    '#' => Paragraph { kind: :heading, text: unicode.trim(line[1..]) }
-    '@' => Paragraph { kind: :speaker, text: unicode.trim(line[1..]) }
-    '\\' => Paragraph { kind: plain, text: unicode.trim(line[1..]) }
+    '#' => Paragraph { kind: :heading, text: trimmed(line[1..]) }
+    '@' => Paragraph { kind: :speaker, text: trimmed(line[1..]) }
+    '\\' => Paragraph { kind: plain, text: trimmed(line[1..]) }
     '(' if is_in_speech and is_in_parentheses(line) => Paragraph { kind: :direction, text: line }
     else => Paragraph { kind: plain, text: line }
   }
