@@ -61,6 +61,10 @@ test "a cut scene leaves a notice and blank pages, which go out once" {
   expect revised([locked, "#1 a b", "#1 a x"]) == "1[1,a,x]"
 }
 
+test "a scene isn't cut when its heading changes, though no space follows its number" {
+  expect revised(["#1.İÇ a", "#1.DIŞ a"]) == "1[1.DIŞ,a]"
+}
+
 test "a scene that comes back fills its old pages" {
   expect revised([locked, "#1 a b", locked]) == "2[2,c,d] 3[e,f,g]"
 }
