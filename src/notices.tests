@@ -45,6 +45,39 @@ test "an issued notice keeps its wording" {
   expect with_notices(first_pages([issued]), draft.parse("#2"))[0] == issued
 }
 
+// The notices that are left when a script with the first heading is given the second in its place.
+fn notices_after(issued: Str, heading: Str) -> List<Text> {
+  with_notices(first_pages(draft.parse("#{issued}")), draft.parse("#{heading}"))
+    .filter(paragraph => paragraph.kind is :omitted)
+    .map(paragraph => paragraph.text)
+}
+
+const sample_numbers: List<Text> = [
+  "12", "12A", "12AB", "12Ç", "12/A", "12-B", "12.3", "12/10A", "120",
+]
+
+const settings: List<Text> = [
+  "",
+  ".",
+  " İÇ. EV",
+  "\u{a0}DIŞ. YOL",
+  ".İÇ. EV",
+  "-DIŞ/GECE",
+  ") EV",
+  ": A",
+]
+
+test "a scene is cut just when its number is gone, however the rest of its heading is written" {
+  issued = each(sample_numbers)
+  number = each(sample_numbers)
+  for before in settings {
+    for after in settings {
+      owed: List<Text> = if number == issued { [] } else { ["{issued} OMITTED"] }
+      expect notices_after(issued + before, number + after) == owed
+    }
+  }
+}
+
 type Number = Int where 1 <= it <= 12
 
 fn headings(numbers: [Int]) -> List<Paragraph> {
