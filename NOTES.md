@@ -39,6 +39,8 @@
 - A notice reads "12 OMITTED", and stands where its scene did. New scenes go on either side of it by
   their numbers, even if that changes the notice's page. When scenes change places, it stays among
   those whose pages stay. A scene that's given a new number counts as cut and added.
+- A scene's number is the digits and letters that its heading begins with. After a `.`, `/` or `-` it
+  only goes on with a digit or a single letter. So 12/A and 12.3 are numbers, and "12.İÇ. EV" is scene 12.
 - A sheet shows the revision that issued it. A draft that changes nothing gives an empty sheets.txt,
   and uses up no revision number.
 - Spaces and invisible characters at the ends of a draft's lines, its line endings, and whether a

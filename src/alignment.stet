@@ -4,7 +4,7 @@
 // first spoken one. Names and single words recur so often that they would match by chance.
 import diff
 import ./paging { strands_name }
-import ./script { Piece, Span }
+import ./script { Piece, Span, leading_number }
 
 pub type Alignment { passages: List<Passage> }
 
@@ -61,7 +61,7 @@ fn keys(words: [Piece], starts: [Size]) -> List<List<Piece>> {
   List.filled_by(starts.size - 1, index => {
     passage = words[starts[index]..starts[index + 1]]
     if passage[0].kind is :heading | :omitted {
-      [Piece { kind: :heading, text: passage[0].text }]
+      [Piece { kind: :heading, text: leading_number(passage[0].text) }]
     } else {
       copy passage
     }

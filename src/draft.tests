@@ -94,6 +94,7 @@ test "each mistake is reported with its line" {
   expect parse("\nx\n#1") fails Mistake { line_number: 2, problem: :outside_scene }
   expect parse("# İÇ. EV") fails Mistake { line_number: 1, problem: :no_scene_number }
   expect parse("#1 a\n#2\n#1 b") fails Mistake { line_number: 3, problem: :repeated_scene }
+  expect parse("#1.İÇ\n#1.DIŞ") fails Mistake { line_number: 2, problem: :repeated_scene }
   expect parse("#1\n{each("#", "@", "\\")}") fails Mistake { line_number: 2, problem: :no_text }
 }
 

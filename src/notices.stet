@@ -1,5 +1,5 @@
 // Leaves a notice where a scene was cut.
-import ./script { Page, Paragraph, comes_before, paragraphs_of, scene_numbers }
+import ./script { Page, Paragraph, comes_before, leading_number, paragraphs_of, scene_numbers }
 import ./staying { Scene }
 
 // The draft, with a notice for each scene of the issued script that it leaves out.
@@ -52,7 +52,7 @@ fn notices_that_open_pages(pages: [Page]) -> Set<Text> {
   var numbers = Set<Text>()
   for page in pages {
     if page.lines.first() is some(line) and line.kind is :omitted {
-      numbers.add(line.text.cut(' ').0)
+      numbers.add(leading_number(line.text))
     }
   }
 

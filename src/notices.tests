@@ -45,6 +45,11 @@ test "an issued notice keeps its wording" {
   expect with_notices(first_pages([issued]), draft.parse("#2"))[0] == issued
 }
 
+test "a notice goes if its scene is there, however the notice has its number" {
+  issued = [Paragraph { kind: :omitted, text: "1.İÇ. OMITTED" }] + draft.parse("#1.DIŞ. EV")
+  expect with_notices(first_pages(issued), issued[1..]) == issued[1..]
+}
+
 // The notices that are left when a script with the first heading is given the second in its place.
 fn notices_after(issued: Str, heading: Str) -> List<Text> {
   with_notices(first_pages(draft.parse("#{issued}")), draft.parse("#{heading}"))

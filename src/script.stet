@@ -1,4 +1,5 @@
 // What a script is made of: paragraphs as they're written, and lines and pages as they're issued.
+import unicode
 import ./labels { Label }
 
 // `code` stands for the kind in a paged file. A kind that opens a block has an empty line above it.
@@ -30,7 +31,28 @@ pub data Page { label: Label, revision: Size, lines: List<Piece> }
 
 // The number of the scene that this paragraph heads, or that it's the notice for.
 pub fn Paragraph.scene_number(self) -> Str? {
-  if @kind is :heading | :omitted { @text.cut(' ').0 } else { none }
+  if @kind is :heading | :omitted { leading_number(@text) } else { none }
+}
+
+// The number that a heading or a notice begins with. It's 12/A in "12/A İÇ", but 12 in "12/İÇ".
+pub fn leading_number(text: Str) -> Str {
+  // The old writer lets a heading have no number, and then its first word has to do.
+  if not starts_with_digit(text) { return text.cut(' ').0 }
+
+  var size = leading_word(text).size
+  while text.get(size) is some('.' | '/' | '-') {
+    part = leading_word(text[size + 1..])
+    if not (starts_with_digit(part) or part.char_count() == 1) { break }
+    size += 1 + part.size
+  }
+
+  text[..size]
+}
+
+fn starts_with_digit(text: Str) -> Bool { text.get(0) is some('0'..='9') }
+
+fn leading_word(text: Str) -> Str {
+  unicode.split_prefix_where(text, char => char.is_digit() or unicode.is_letter(char)).0
 }
 
 pub fn scene_numbers(text: [Paragraph]) -> List<Text> {

@@ -2,7 +2,7 @@
 // those, so a wrong choice would take a notice off a page that's otherwise unchanged.
 import diff
 import ./chains
-import ./script { Page, Paragraph, Piece, scene_numbers }
+import ./script { Page, Paragraph, Piece, leading_number, scene_numbers }
 import ./sure_places
 import ./wrapping { words_by_page, words_of_paragraphs }
 
@@ -73,5 +73,5 @@ fn scenes_on_kept_pages(previous: [Page], draft: [Paragraph]) -> Set<Size> {
 
 // The page of a notice whose scene has come back can't stay.
 fn is_lasting_notice(line: Piece, remaining: Set<Text>) -> Bool {
-  line.kind is :omitted and not remaining.has(line.text.cut(' ').0)
+  line.kind is :omitted and not remaining.has(leading_number(line.text))
 }
