@@ -107,6 +107,15 @@ test "when a long scene and a short one change places, the long one's pages stay
   expect sheets.map(sheet => "{sheet.label}") == ["0A", "6", "7"]
 }
 
+test "so they do when a flashback repeats the long scene" {
+  speeches = List.filled_by(6, at => List.filled_by(250, word => "s{at}.{word}").join(" "))
+  long = speeches.map(speech => "@A\n{speech}\n").join("")
+  short = List.filled_by(16, at => "@B\nSöz {at}.\n").join("")
+  pages = first_pages(draft.parse("#1\n#2\n{long}#3\n{short}#4\n{long}"))
+  sheets = sheets_for(pages, draft.parse("#1\n#3\n{short}#2\n{long}#4\n{long}"))
+  expect sheets.map(sheet => "{sheet.label}") == ["1", "1A", "6", "7"]
+}
+
 test "a notice stays on its page when more scenes, but fewer pages, move past it" {
   first = "#1 a b c d e f #2 x #3 #4 h"
   second = "#1 a b c d e f #3 #4 h"  // 1[1,a,b] 2[c,d,e] 3[f,2 OMITTED] 4[3,4,h]
