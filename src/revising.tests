@@ -295,6 +295,47 @@ test "when scenes change places, no more pages go out than the new order needs" 
   }
 }
 
+// The samples' words have a period in them. This puts their scene's number there, so that those of
+// a flashback can be told from the ones that it repeats.
+fn told_apart(pages: [Page]) -> List<Page> {
+  var marked = copy pages, scene = ""
+  for edit page in marked {
+    for edit line in page.lines {
+      if line.kind is :heading { scene = line.text.cut(' ').0 }
+      line.text = line.text.replace(".", ".{scene}.")
+    }
+  }
+
+  marked
+}
+
+test "nor when other scenes repeat them word for word" (
+  drawn: Scenes,
+  moves: [(u8, u8); 3],
+  max_height: Height,
+) {
+  // Every other scene is a monologue, so the most paragraphs needn't be the most pages.
+  var scenes = numbered(drawn)
+  for index in 0..drawn.size by 2 {
+    monologue = List.filled_by(60 * drawn[index].size, at => "uzun{index}.{at}").join(" ")
+    scenes[index] = scenes[index][..1] + draft.parse("#1\n@A\n{monologue}")[1..]
+  }
+
+  for index in 0..drawn.size {
+    scenes.push(Block.heading.paragraphs(drawn.size + index + 1) + scenes[index][1..])
+  }
+
+  var pages = first_pages(scenes.flat_map(scene => scene), max_height)
+  for (from, to) in moves {
+    scene = scenes.remove(from % scenes.size)
+    scenes.insert(to % (scenes.size + 1), scene)
+    next = issued_pages(pages, scenes, max_height)
+    positions = unchanged_positions(told_apart(pages), told_apart(next))
+    expect kept_count(pages, next) >= most_in_order(positions)
+    pages = next
+  }
+}
+
 fn without_notices(pages: [Page]) -> List<Page> {
   pages.map(page => Page { ..page, lines: page.lines.filter(line => line.kind is not :omitted) })
 }
