@@ -28,8 +28,9 @@
   since those would make one page's contents depend on another's.
 - A page is unchanged if its words are, even where an earlier edit would now wrap them differently.
   Splitting or joining a paragraph right at a page break changes the second page.
-- A page whose words also come elsewhere in the script, such as one stock reply, is only looked for
-  near where it was, and next to its unchanged neighbors.
+- A page whose words another scene repeats, as a flashback does, is looked for in its own scene, near
+  where it was, and next to its unchanged neighbors. If its own scene repeats them, as with one stock
+  reply, it's only looked for in the last two places.
 - Text stays on its page where it fits. Overflow goes on the blank pages that follow, or on the next
   page if that has changed too and has room, and otherwise on new lettered pages.
 - Text that's added between two unchanged pages gets a lettered page, even if they have room. So does

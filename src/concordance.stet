@@ -1,6 +1,6 @@
 // Looks for a page's words anywhere in a text, without reading through the text for each page.
 import ./paging { strands_name }
-import ./script { Piece }
+import ./script { Piece, Span }
 
 // Whether the text has this page at `start`. A place that would part a name from its speech doesn't
 // count.
@@ -27,24 +27,31 @@ pub fn Concordance.new(text: [Piece]) -> Concordance {
   Concordance { text, positions }
 }
 
-// Every position at which the text has this page.
-pub fn Concordance.starts(self, page: [Piece]) -> List<Int> {
+// Every position in `range` at which the text has this page.
+pub fn Concordance.starts(self, page: [Piece], range: Span) -> List<Int> {
   require page.size > 0
-  claim every start: Int { result.has(start) == has_page_at(@text, page, start) }
+  claim every start: Int {
+    result.has(start) == (range.has(start) and has_page_at(@text, page, start))
+  }
 
   offset = @rarest_word(page)
   all = @positions.get(page[offset]) else return []
-  all.map(at => at - offset).filter(start => has_page_at(@text, page, start))
+  all.map(at => at - offset).filter(start => range.has(start) and has_page_at(@text, page, start))
 }
 
-// Whether the text has this page anywhere but at `own_start`.
-pub fn Concordance.has_elsewhere(self, page: [Piece], own_start: Size) -> Bool {
+// Whether the text has this page anywhere in `range` but at `own_start`.
+pub fn Concordance.has_elsewhere(self, page: [Piece], own_start: Size, range: Span) -> Bool {
   require page.size > 0
-  claim result == any start: Int { start != own_start and has_page_at(@text, page, start) }
+  claim result == any start: Int {
+    start != own_start and range.has(start) and has_page_at(@text, page, start)
+  }
 
   offset = @rarest_word(page)
   all = @positions.get(page[offset]) else return false
-  all.any(at => at - offset != own_start and has_page_at(@text, page, at - offset))
+  all.any(at => {
+    start = at - offset
+    start != own_start and range.has(start) and has_page_at(@text, page, start)
+  })
 }
 
 fn Concordance.rarest_word(self, page: [Piece]) -> Size {

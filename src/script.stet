@@ -26,6 +26,8 @@ pub fn Piece.opens_block(self) -> Bool { @kind.opens_block and not @continues }
 // Some of a text's words or passages, by their positions.
 pub data Span { start: Size, end: Size } where start <= end
 
+pub fn Span.has(self, at: Int) -> Bool { @start <= at < @end }
+
 // `revision` is the one that last issued the page. A page whose text was all cut has no lines.
 pub data Page { label: Label, revision: Size, lines: List<Piece> }
 

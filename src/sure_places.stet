@@ -2,9 +2,11 @@
 // also turn up by chance, if they're just a stock reply.
 import ./chains { Place }
 import ./concordance { Concordance, has_page_at }
+import ./page_scenes { PageScene }
 import ./script { Piece, Span }
 
 // The new text has this page's words at this place, and the old text had them only on this page.
+// If a flashback has them too, it's enough that this holds within the page's own scene.
 pub spec fn is_unmistakable(
   place: Place,
   pages: [Span],
@@ -12,17 +14,34 @@ pub spec fn is_unmistakable(
   new_words: [Piece],
 ) -> Bool {
   page = pages.get(place.page) else return false
-  if page.end > old_words.size { return false }
-  words = old_words[page.start..page.end]
-  place.end == place.start + words.size
-    and has_page_at(new_words, words, place.start)
-    and every start: Int {
-      start == page.start or not has_page_at(old_words, words, start)
-    }
+  scene = page_scenes.find(pages, old_words, new_words).get(place.page) else return false
+  place.end == place.start + (page.end - page.start)
+    and is_unmistakable_start(place.start, page, scene, old_words, new_words)
 }
 
-// Each page is given as its span of the old words. One whose words came elsewhere too is sure where
-// it still joins on to a sure neighbor, or to its end of the script.
+spec fn is_unmistakable_start(
+  start: Int,
+  page: Span,
+  scene: PageScene,
+  old_words: [Piece],
+  new_words: [Piece],
+) -> Bool {
+  if page.start == page.end or page.end > old_words.size { return false }
+  words = old_words[page.start..page.end]
+  is_once_in_script = every other: Int {
+    other == page.start or not has_page_at(old_words, words, other)
+  }
+
+  is_once_in_scene = every other: Int {
+    other == page.start or not (scene.before.has(other) and has_page_at(old_words, words, other))
+  }
+
+  has_page_at(new_words, words, start)
+    and (is_once_in_script or (is_once_in_scene and scene.after.has(start)))
+}
+
+// Each page is given as its span of the old words. One whose words came twice in its scene is sure
+// where it still joins on to a sure neighbor, or to its end of the script.
 pub fn find(pages: [Span], old_words: [Piece], new_words: [Piece]) -> List<Place> {
   claim every place: Place {
     if is_unmistakable(place, pages, old_words, new_words) { result.has(place) }
@@ -41,21 +60,44 @@ fn unmistakable_places(pages: [Span], old_words: [Piece], new_words: [Piece]) ->
 
   old_text = Concordance(old_words)
   new_text = Concordance(new_words)
+  scenes = page_scenes.find(pages, old_words, new_words)
   var known = List<List<Place>>()
   for index, page in pages {
-    words = old_words[page.start..page.end]
-    if words.is_empty() or old_text.has_elsewhere(words, page.start) {
-      known.push([])
-    } else {
-      starts = new_text.starts(words)
-      known.push(starts.map(start => Place { page: index, start, end: start + words.size }))
+    invariant every place: Place {
+      if place.page < index and is_unmistakable(place, pages, old_words, new_words) {
+        known[place.page].has(place)
+      }
     }
+
+    size = page.end - page.start
+    starts = unmistakable_starts(page, scenes[index], old_text, new_text)
+    known.push(starts.map(start => Place { page: index, start, end: start + size }))
   }
 
   known
 }
 
-// Follows the script from each known place, in both directions, through the pages that have none.
+fn unmistakable_starts(
+  page: Span,
+  scene: PageScene,
+  issued: Concordance,
+  revised: Concordance,
+) -> List<Int> {
+  claim every start: Int {
+    result.has(start) == is_unmistakable_start(start, page, scene, issued.text, revised.text)
+  }
+
+  words = issued.text[page.start..page.end]
+  if words.is_empty() { return [] }
+  if not issued.has_elsewhere(words, page.start, Span { start: 0, end: issued.text.size }) {
+    return revised.starts(words, Span { start: 0, end: revised.text.size })
+  }
+
+  if issued.has_elsewhere(words, page.start, scene.before) { return [] }
+  revised.starts(words, scene.after)
+}
+
+// Follows the script from each known place, in both directions, for as long as it still matches.
 fn joined_places(
   pages: [Span],
   old_words: [Piece],
@@ -72,15 +114,15 @@ fn joined_places(
       if words.is_empty() { continue }
 
       var places = copy known[index]
-      if places.is_empty() {
-        for edge in edges {
-          start = if is_forward { edge } else { edge - words.size }
-          if has_page_at(new_words, words, start) {
-            places.push(Place { page: index, start, end: start + words.size })
+      for edge in edges {
+        start = if is_forward { edge } else { edge - words.size }
+        if has_page_at(new_words, words, start) {
+          place = Place { page: index, start, end: start + words.size }
+          if not known[index].has(place) {
+            places.push(place)
+            joined.push(place)
           }
         }
-
-        joined.extend(places)
       }
 
       edges = places.map(place => if is_forward { place.end } else { place.start })

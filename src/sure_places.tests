@@ -34,9 +34,19 @@ test "words that came twice aren't taken for a page by themselves" {
   expect starts("#1 a| evet| b evet", "#1 x evet y") == "- - -"
 }
 
-test "but they are where they still join their neighbor, past any blank page" {
+test "unless they came once in its scene, and that scene still has them" {
+  before = "#1 a| evet| b #2 c| evet| d"
+  expect starts(before, "#2 x evet y #1 z evet evet") == "- 6,7 - 2 -"
+  expect starts(before, "#2 x evet y") == "- - - 2 -"
+}
+
+test "or they still join their neighbor, past any blank page" {
   expect starts("#1 evet| a|| evet| evet| b", "#1 evet x a evet evet y") == "0 3 - 4 5 -"
   expect starts("#1 a| evet| evet| b", "#1 x evet evet b y") == "- 2 3 4"
+}
+
+test "even if that neighbor is in another scene now" {
+  expect starts("#1| a| evet| b #2 evet", "#1 x evet #1A a evet y") == "0 4 2,5 -"
 }
 
 test "or the end of the script" { expect starts("#1 evet a| evet", "#1 x evet") == "- 2" }
