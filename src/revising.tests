@@ -56,6 +56,10 @@ test "an overflow goes on the next page, if that has changed and has room" {
   expect revised([locked, "#1 a b #2 x c d e g"]) == "2[2,x,c] 3[d,e,g]"
 }
 
+test "a heading isn't left at the foot of a page when the next one goes out too" {
+  expect revised(["#1 a b c d", "#1 x #2 y d"]) == "1[1,x] 2[2,y,d]"
+}
+
 test "a cut scene leaves a notice and blank pages, which go out once" {
   expect revised([locked, "#1 a b"]) == "2[2 OMITTED] 3[]"
   expect revised([locked, "#1 a b", "#1 a x"]) == "1[1,a,x]"
