@@ -220,6 +220,21 @@ fn kept_count(previous: [Page], pages: [Page]) -> Int {
   previous.count(page => not page.lines.is_empty() and pages.has(page))
 }
 
+// Whether a sheet ends with a heading whose scene starts on another of these sheets, although it
+// would be at least half full without the heading.
+fn strands_heading(issued: Issue, max_height: Size) -> Bool {
+  filled = issued.pages.filter(page => not page.lines.is_empty())
+  any at in 1..filled.size {
+    lines = filled[at - 1].lines
+    above = (lines.find_last_where(line => line.kind is not :heading) else -1) + 1
+    issued.sheets.has(filled[at - 1])
+      and issued.sheets.has(filled[at])
+      and above < lines.size
+      and 2 * height(lines[..above]) >= max_height
+      and filled[at].lines[0].kind is not :heading | :omitted
+  }
+}
+
 type Height = Int where 5 <= it <= 20
 type Opening = List<Block> where it.size <= 20
 type Night = List<Edit> where it.size <= 6
@@ -242,6 +257,7 @@ test "night after night, every issue passes its check, and no untouched page goe
     issued = Issue.checked(pages, text, sheets_for(pages, text, max_height))
     expect issued.pages.all(page => height(page.lines) <= max_height)
     expect sheets_for(issued.pages, text, max_height).is_empty()
+    expect not strands_heading(issued, max_height)
 
     // Two pages that have swapped places can't both stay, but as many as can, do.
     positions = unchanged_positions(pages, issued.pages)
@@ -261,6 +277,18 @@ test "night after night, every issue passes its check, and no untouched page goe
 
     pages = issued.pages
   }
+}
+
+test "when every page is rewritten, each heading still goes with its scene" (
+  before: Opening,
+  after: Opening,
+  max_height: Height,
+) {
+  pages = first_pages(samples.script_of(before), max_height)
+  var text = Block.heading.paragraphs(1)
+  for at, block in after { text.append(block.paragraphs(100 + at)) }
+  issued = Issue.checked(pages, text, sheets_for(pages, text, max_height))
+  expect not strands_heading(issued, max_height)
 }
 
 type Blocks = List<Block> where 1 <= it.size <= 6
