@@ -33,6 +33,8 @@
   reply, it's only looked for in the last two places.
 - Text stays on its page where it fits. Overflow goes on the blank pages that follow, or on the next
   page if that has changed too and has room, and otherwise on new lettered pages.
+- A heading that would end a page goes with its scene onto the next one, unless that one hasn't changed,
+  or the heading is all that's left on its own page.
 - Text that's added between two unchanged pages gets a lettered page, even if they have room. So does
   text after an unchanged last page. In front of an unchanged page 1, it's 0A.
 - After 12Z comes 12ZA.

@@ -19,7 +19,7 @@ pub fn find(pages: [Span], old_words: [Piece], new_words: [Piece]) -> List<PageS
 fn scene_spans(words: [Piece]) -> List<(Text, Span)> {
   var spans = List<(Text, Span)>(), number = "", start: Size = 0
   for at, word in words {
-    if word.kind is :heading | :omitted and not word.continues {
+    if word.opens_scene() {
       spans.push((number, Span { start, end: at }))
       number = leading_number(word.text)
       start = at

@@ -47,7 +47,13 @@ pub fn sheets_for(
         aligned.page_break(old_spans[index].end)
       }
 
-      end = allowed_break(words, done, min(wanted, next_kept[index]))
+      var end = allowed_break(words, done, min(wanted, next_kept[index]))
+      if end < next_kept[index] and parted_heading(words, done, end) is some(heading) {
+        // The heading goes with its scene, unless it's all that its own page has left.
+        is_alone = heading == done and sheets.waiting.is_empty()
+        if not (is_alone and (page.lines.first()?.opens_scene() else false)) { end = heading }
+      }
+
       sheets.refill(page, last, wrap(words[done..end]))
       done = end
     }
@@ -65,6 +71,12 @@ fn allowed_break(words: [Piece], start: Size, wanted: Size) -> Size {
   var end = max(start, wanted)
   while end > start and strands_name(words[..end]) { end -= 1 }
   end
+}
+
+// Where the heading starts that a page from `start` to `end` would part from its scene, if any.
+fn parted_heading(words: [Piece], start: Size, end: Size) -> Size? {
+  if end == start or words[end - 1].kind is not :heading or words[end].opens_scene() { return none }
+  start + (try words[start..end].find_last_where(word => word.opens_scene()))
 }
 
 fn Sheets.queue(edit self, lines: [Piece]) {

@@ -23,6 +23,9 @@ pub fn Piece.printed(self) -> Str { @text.trim_start() }
 
 pub fn Piece.opens_block(self) -> Bool { @kind.opens_block and not @continues }
 
+// Whether this is the start of a heading or a notice.
+pub fn Piece.opens_scene(self) -> Bool { @kind is :heading | :omitted and not @continues }
+
 // Some of a text's words or passages, by their positions.
 pub data Span { start: Size, end: Size } where start <= end
 

@@ -63,7 +63,7 @@ fn scenes_on_kept_pages(previous: [Page], draft: [Paragraph]) -> Set<Size> {
   var anchored = Set<Size>(), scene_count = 0
   for index, page in previous {
     for line in page.lines {
-      if line.kind is :heading | :omitted and not line.continues { scene_count += 1 }
+      if line.opens_scene() { scene_count += 1 }
       if kept.has(index) and scene_count > 0 { anchored.add(scene_count - 1) }
     }
   }
