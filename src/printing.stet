@@ -52,8 +52,6 @@ proof fn one_more_paper(text: [u8], paper: [u8]) {
 
   spec before = text.parts(form_feed)
   claim (text + paper + [form_feed]).parts(form_feed) == before[..before.size - 1] + [paper, []]
-
-  if text.size > 0 { parts_join(text[..text.size - 1], form_feed, []) }
 }
 
 fn printed_page(page: Page) -> Text {
