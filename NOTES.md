@@ -10,6 +10,20 @@
   on one page, so the second page has then changed, and is reissued.
 - **Is a draft the whole script, or only the scenes that changed?** It's the whole script, so a scene
   that it leaves out is cut.
+- **Has a page changed if it would print the same?** Splitting or joining a paragraph right at a line or
+  page break, or changing the spaces there, changes the text but maybe not the print. The page goes out,
+  so that the swap gives exactly the new text. The alternative is to change script.lsp with no sheet.
+- **May a new scene cost a notice its page?** New scenes go on either side of a notice by their numbers.
+  So if a page opens with "2 OMITTED", a new scene 2A or 50 in that gap reissues it. The alternative is a
+  lettered page in front, which keeps the page but puts 2A before 2.
+- **Is a page with just a stock reply worth keeping at any distance?** If its own scene has that reply
+  twice, it's only looked for near where it was, and next to its unchanged neighbors. So it can go out
+  again when the text around it moves. Looking further could push other text off its pages.
+- **Do any of the old writer's scripts have a title, or headings with no number?** A draft can have
+  neither. So the first revision drops the title, and leaves a notice such as "İÇ. OMITTED" for each such
+  heading. The alternative is to refuse those scripts, or to let drafts have a title.
+- **Does the office number scenes like 12-EK?** That's read as scene 12, since it can't be told from
+  "12-İÇ", so a draft that also has a scene 12 is refused. 12EK works.
 
 ## Rules that must always hold
 1. Swapping the issued sheets into the previous script gives exactly the new text.
@@ -27,21 +41,19 @@
   heading, unless that would leave the page more than half empty. There's no (MORE) or (CONT'D),
   since those would make one page's contents depend on another's.
 - A page is unchanged if its words are, even where an earlier edit would now wrap them differently.
-  Splitting or joining a paragraph right at a page break changes the second page.
 - A page whose words another scene repeats, as a flashback does, is looked for in its own scene, near
-  where it was, and next to its unchanged neighbors. If its own scene repeats them, as with one stock
-  reply, it's only looked for in the last two places.
-- Text stays on its page where it fits. Overflow goes on the blank pages that follow, or on the next
-  page if that has changed too and has room, and otherwise on new lettered pages.
+  where it was, and next to its unchanged neighbors.
+- Text stays on its page where it fits, as far as comparing paragraphs can tell where it went. Overflow
+  goes on the blank pages that follow, or on the next page if that has changed too and has room, and
+  otherwise on new lettered pages.
 - A heading that would end a page goes with its scene onto the next one, unless that one hasn't changed,
   or the heading is all that's left on its own page.
 - Text that's added between two unchanged pages gets a lettered page, even if they have room. So does
   text after an unchanged last page. In front of an unchanged page 1, it's 0A.
 - After 12Z comes 12ZA.
 - A page whose text is all gone is reissued once, saying that it's omitted, and keeps its number.
-- A notice reads "12 OMITTED", and stands where its scene did. New scenes go on either side of it by
-  their numbers, even if that changes the notice's page. When scenes change places, it stays among
-  those whose pages stay. A scene that's given a new number counts as cut and added.
+- A notice reads "12 OMITTED", and stands where its scene did. When scenes change places, it stays
+  among those whose pages stay. A scene that's given a new number counts as cut and added.
 - A scene's number is the digits and letters that its heading begins with. After a `.`, `/` or `-` it
   only goes on with a digit or a single letter. So 12/A and 12.3 are numbers, and "12.İÇ. EV" is scene 12.
 - A sheet shows the revision that issued it. A draft that changes nothing gives an empty sheets.txt,
