@@ -1,29 +1,12 @@
 # Notes
 
 ## Open questions
-- **What happens to the pages of a scene that moves?** Their text can't keep its page numbers and
-  also read in the new order. The order wins, and as many pages stay as it allows. So of a long scene
-  and a short one that change places, the short one is reissued at its new place, whichever of them
-  the writer moved. The pages that it left are reissued blank.
-- **What if a name would be stranded in front of a page that hasn't changed?** That can happen when a
-  rewrite cuts the start of a speech that runs over two pages. The name and its first words go
-  on one page, so the second page has then changed, and is reissued.
-- **Is a draft the whole script, or only the scenes that changed?** It's the whole script, so a scene
-  that it leaves out is cut.
-- **Has a page changed if it would print the same?** Splitting or joining a paragraph right at a line or
-  page break, or changing the spaces there, changes the text but maybe not the print. The page goes out,
-  so that the swap gives exactly the new text. The alternative is to change script.lsp with no sheet.
-- **May a new scene cost a notice its page?** New scenes go on either side of a notice by their numbers.
-  So if a page opens with "2 OMITTED", a new scene 2A or 50 in that gap reissues it. The alternative is a
-  lettered page in front, which keeps the page but puts 2A before 2.
-- **Is a page with just a stock reply worth keeping at any distance?** If its own scene has that reply
-  twice, it's only looked for near where it was, and next to its unchanged neighbors. So it can go out
-  again when the text around it moves. Looking further could push other text off its pages.
-- **Do any of the old writer's scripts have a title, or headings with no number?** A draft can have
-  neither. So the first revision drops the title, and leaves a notice such as "İÇ. OMITTED" for each such
-  heading. The alternative is to refuse those scripts, or to let drafts have a title.
-- **Does the office number scenes like 12-EK?** That's read as scene 12, since it can't be told from
-  "12-İÇ", so a draft that also has a scene 12 is refused. 12EK works.
+- **Is the star a line's 61st character, or its 62nd?** It's the 62nd: the line is padded to 61, and the
+  star follows. So a full line of 60 still has a space in front of its star.
+- **In a catch-up, does a page that was changed back get the star for text removed right after it?** No.
+  It has no stars, so it counts as a page that stays, and the star goes to the word after the gap.
+- **And if that page was blank, and is blank again?** Its "(PAGE 4 OMITTED)" is starred, like every blank
+  sheet's.
 
 ## Rules that must always hold
 1. Swapping the issued sheets into the previous script gives exactly the new text.
@@ -32,7 +15,13 @@
 4. A cut scene leaves a notice, which stays until the scene comes back.
 5. A new page has a number of its own, which says where it goes in the script.
 6. Nothing goes out unless the old reader reads it back as it was meant.
-7. What has been issued is never overwritten, and a run that fails leaves no half of an issue.
+7. What has been issued is never overwritten, and a run that fails leaves no half of an issue or a
+   catch-up.
+8. Reading only the starred lines misses no change. With the sheets swapped in, each unbroken stretch of
+   unstarred lines, including pages that stay, was in the held script word for word, and the stretches
+   come in the same order.
+9. Stars aside, swapping a catch-up into the held script gives exactly the current one.
+10. A catch-up for one night gives the same sheets.txt and summary as that night's `revise`.
 
 ## Other rules
 - A page holds 55 lines. Action wraps at 60 characters, a name at 38, speech at 35 and a direction at
@@ -41,8 +30,17 @@
   heading, unless that would leave the page more than half empty. There's no (MORE) or (CONT'D),
   since those would make one page's contents depend on another's.
 - A page is unchanged if its words are, even where an earlier edit would now wrap them differently.
+- Splitting or joining a paragraph, or changing its spaces, changes the page, even if that's right at a
+  line or page break and the sheet prints the same.
+- When scenes change places, the new order wins, and as many pages stay as it allows. So of a long scene
+  and a short one, the short one is reissued at its new place, whichever of them the writer moved. The
+  pages that it left are reissued blank.
+- If a name would be stranded in front of an unchanged page, the name and its first words go on one
+  page. The second page has then changed, and is reissued.
 - A page whose words another scene repeats, as a flashback does, is looked for in its own scene, near
   where it was, and next to its unchanged neighbors.
+- A page with just a stock reply that its own scene has twice is only looked for near where it was, and
+  next to its unchanged neighbors. So it can go out again when the text around it moves.
 - Text stays on its page where it fits, as far as comparing paragraphs can tell where it went. Overflow
   goes on the blank pages that follow, or on the next page if that has changed too and has room, and
   otherwise on new lettered pages.
@@ -54,8 +52,12 @@
 - A page whose text is all gone is reissued once, saying that it's omitted, and keeps its number.
 - A notice reads "12 OMITTED", and stands where its scene did. When scenes change places, it stays
   among those whose pages stay. A scene that's given a new number counts as cut and added.
+- New scenes go on either side of a notice by their numbers, even if that reissues the notice's page.
 - A scene's number is the digits and letters that its heading begins with. After a `.`, `/` or `-` it
   only goes on with a digit or a single letter. So 12/A and 12.3 are numbers, and "12.İÇ. EV" is scene 12.
+- Numbers like 12-EK aren't supported. That's scene 12, so a draft that has both is refused. 12EK works.
+- Titles and unnumbered headings aren't supported. If a script from the old writer has them, its first
+  revision drops the title, and leaves a notice such as "İÇ. OMITTED" for each such heading.
 - A sheet shows the revision that issued it. A draft that changes nothing gives an empty sheets.txt,
   and uses up no revision number.
 - Spaces and invisible characters at the ends of a draft's lines, its line endings, and whether a
@@ -63,3 +65,19 @@
 - A draft is refused if it has no scenes, text before the first heading, a scene number twice, a name
   with no spoken line, a tab or a control character inside a line, or a name whose directions leave
   no room on the page for the speech.
+
+## Stars and catch-ups
+- Only sheets.txt has stars, and not after `lock`. They never affect page breaks or which sheets go out.
+- Sheets are compared word by word with the held script, so stars from earlier nights don't carry over.
+- A line is starred if it has a new or changed word. A word has also changed if its kind, the spaces
+  before it, or whether it starts a paragraph has. Each part of a word that was split counts as a word.
+- Text that only wraps differently, or slides to another sheet, isn't starred. Text that changed places
+  counts as removed and added, and never as the text of a page that stays.
+- Where text is removed and nothing replaces it, the line with the word before the gap is starred. If
+  that word is missing or on a page that stays, it's the line with the word after, unless its page stays too.
+- A new notice is starred, and so is every blank sheet's "(PAGE 4 OMITTED)".
+- Changing one word of a long speech doesn't star all of it.
+- A catch-up has each page whose revision is later than the latest in the held script, once, in order,
+  with its own revision. That includes a page that was changed back, which has no stars.
+- A page that was added and emptied on missed nights is in the catch-up, as "add page 1A (now blank)".
+- A catch-up is refused unless it makes the held script into the current one, revision numbers included.
