@@ -29,6 +29,8 @@ pub fn Piece.opens_scene(self) -> Bool { @kind is :heading | :omitted and not @c
 // Some of a text's words or passages, by their positions.
 pub data Span { start: Size, end: Size } where start <= end
 
+pub fn Span.size(self) -> Size { @end - @start }
+
 pub fn Span.has(self, at: Int) -> Bool { @start <= at < @end }
 
 // `revision` is the one that last issued the page. A page whose text was all cut has no lines.
