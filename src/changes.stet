@@ -13,7 +13,17 @@ pub fn between(old_words: [Piece], new_words: [Piece]) -> List<Change> {
   // where few phrases are left, one that has moved can outweigh pages of words that haven't.
   by_words = matching([1], old_words, new_words)
   by_phrases = matching([16, 4, 1], old_words, new_words)
-  if weight(by_words) < weight(by_phrases) { by_words } else { by_phrases }
+  var changes = if weight(by_words) < weight(by_phrases) { by_words } else { by_phrases }
+  for at in 0..changes.size {
+    room = Span {
+      start: changes.get(at - 1)?.added.end else 0,
+      end: changes.get(at + 1)?.added.start else new_words.size,
+    }
+
+    changes[at] = changes[at].tidied(room, old_words, new_words)
+  }
+
+  changes
 }
 
 // Roughly how much there is to star.
@@ -80,4 +90,35 @@ fn Change.split_at_phrases(
 // The phrase that starts at each word, for as long as the span has room for one.
 fn phrases(words: [Piece], span: Span, size: Size) -> List<[Piece]> {
   List.filled_by(max(span.size() - size + 1, 0), at => words[span.start + at..][..size])
+}
+
+// A speech that's added in front of another by the same speaker could have either of the two names.
+// So text that's only added or only removed is taken to start a block or a paragraph, if it can.
+// `room` is the new text between the changes on either side.
+fn Change.tidied(self, room: Span, old_words: [Piece], new_words: [Piece]) -> Change {
+  if @removed.size() > 0 and @added.size() > 0 { return self }
+  words = if @added.size() > 0 { new_words } else { old_words }
+  span = if @added.size() > 0 { @added } else { @removed }
+
+  var shifts: List<Int> = [0]
+  for back in 1..=@added.start - room.start {
+    if words[span.start - back] != words[span.end - back] { break }
+    shifts.push(-back)
+  }
+
+  for ahead in 0..room.end - @added.end {
+    if words[span.start + ahead] != words[span.end + ahead] { break }
+    shifts.push(ahead + 1)
+  }
+
+  best = shifts.min_by(shift => {
+    first = words[span.start + shift]
+    (not first.opens_block(), first.continues)
+  }) else panic("it can stay where it is")
+
+  Change { removed: shifted(@removed, best), added: shifted(@added, best) }
+}
+
+fn shifted(span: Span, shift: Int) -> Span {
+  Span { start: span.start + shift, end: span.end + shift }
 }

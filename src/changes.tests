@@ -25,10 +25,19 @@ test shown {
   "a b\nc d e f", "c d e f\na b" => "[a b>][>a b]"
 }
 
-type Word = a | b | c
+test "a speech that's added or removed has its own name, and its own first and last words" {
+  (first, last) = ("@A\nben geldim dedi\n", "@A\nben gittim dedi\n")
+  (short, long) = (first + last, first + "@A\nben kaldım dedi\n" + last)
+  expect shown(short, long) == "[>A ben kaldım dedi]"
+  expect shown(long, short) == "[A ben kaldım dedi>]"
+  expect shown("x\n{short}y", "z\n{long}w") == "[x>z][>A ben kaldım dedi][y>w]"
+  expect shown("@A\nben geldim", "@A\nben kaldım\nben geldim") == "[>ben kaldım]"
+}
+
+type Word = a | b | opening
 
 fn pieces(words: [Word]) -> List<Piece> {
-  words.map(word => Piece { kind: :action, text: word.name })
+  words.map(word => Piece { kind: :action, text: word.name, continues: word is not :opening })
 }
 
 test "making the changes gives the new text" (before: List<Word>, after: List<Word>) {
