@@ -34,6 +34,7 @@ pub table FailedCheck | message: Str {
   needless_sheet      | "a sheet repeats the page that it replaces"
   unchanged_page      | "a page that hasn't changed would be reissued or renumbered"
   stranded_name       | "a speaker's name is parted from the speech"
+  missed_change       | "the stars miss a change"
   misread             | "the old reader doesn't read the assembled script as it was written"
 }
 
@@ -75,7 +76,7 @@ pub fn Issue.checked(
 
 // What the crew does: each sheet replaces the page that has its number, or else goes in at the
 // place that its number gives. Every other page stays as it is.
-spec fn is_swap(previous: [Page], sheets: [Page], pages: [Page]) -> Bool {
+pub spec fn is_swap(previous: [Page], sheets: [Page], pages: [Page]) -> Bool {
   every sheet in sheets { pages.has(sheet) }
     and every page in previous { is_replaced(page, sheets) or pages.has(page) }
     and every page in pages {

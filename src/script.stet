@@ -36,6 +36,9 @@ pub fn Span.has(self, at: Int) -> Bool { @start <= at < @end }
 // `revision` is the one that last issued the page. A page whose text was all cut has no lines.
 pub data Page { label: Label, revision: Size, lines: List<Piece> }
 
+// The lines of text that it prints. A blank page has one, which says that it's omitted.
+pub fn Page.line_count(self) -> Size { max(@lines.size, 1) }
+
 // The number of the scene that this paragraph heads, or that it's the notice for.
 pub fn Paragraph.scene_number(self) -> Str? {
   if @kind is :heading | :omitted { leading_number(@text) } else { none }

@@ -4,7 +4,7 @@ import ./labels { Label }
 import ./script { Page, Piece }
 import ./wrapping { words_by_page, words_of_lines }
 
-// A blank page has one printed line, which says that it's omitted.
+// A line that a page prints, which for a blank page is the one that says it's omitted.
 pub data Line { page: Label, index: Size }
 
 // Each starred line, and the words that the held script has in its place. The check needs those.

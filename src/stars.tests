@@ -19,7 +19,7 @@ fn starred_since(held_at: Size, drafts: [Text]) -> Text {
 }
 
 fn shown(page: Page, stars: Stars) -> Text {
-  lines = List.filled_by(max(page.lines.size, 1), at => {
+  lines = List.filled_by(page.line_count(), at => {
     "{page.lines.get(at)?.printed() else ""}{if stars.has(page.label, at) { "*" } else { "" }}"
   })
 

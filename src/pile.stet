@@ -1,0 +1,85 @@
+// A pile is the starred sheets that make a script which the crew holds into a later one. It can
+// only be made here, by checking the stars, so what proposes them needs no proof.
+import ./issue { FailedCheck, Issue, is_swap }
+import ./labels { Label }
+import ./script { Page, Piece }
+import ./stars { Line, Stars }
+import ./wrapping { words_of_lines }
+
+pub type Pile {
+  pub readonly held: [Page],
+  pub readonly pages: [Page],
+  pub readonly sheets: List<Page>,
+  pub readonly stars: Stars,
+}
+  claim @sheets == issued_since(@held, @pages)
+  claim is_swap(@held, @sheets, @pages)
+  claim are_on_sheets(@stars, @sheets)
+  claim if @held.is_empty() {
+    @stars.held_words.is_empty()
+  } else {
+    misses_no_change(@stars, @held, @pages)
+  }
+
+// A first issue has no stars, since there's nothing to compare it with.
+pub fn Pile.of_issue(issued: Issue) -> Pile {
+  claim if succeeds {
+    result.held == issued.previous and result.pages == issued.pages
+  }
+
+  claim if succeeds {
+    every page: Page { result.sheets.has(page) == issued.sheets.has(page) }
+  }
+
+  starred(issued.previous, issued.pages, issued_since(issued.previous, issued.pages))
+}
+
+fn starred(held: [Page], pages: [Page], take sheets: List<Page>) -> Pile {
+  proved require sheets == issued_since(held, pages), is_swap(held, sheets, pages)
+  claim if succeeds { result.held == held and result.pages == pages }
+
+  if held.is_empty() { return Pile { held, pages, sheets, stars: Stars {} } }
+  found = stars.find(held, pages)
+  if not (are_on_sheets(found, sheets) and misses_no_change(found, held, pages)) {
+    fail FailedCheck.missed_change
+  }
+
+  Pile { held, pages, sheets, stars: found }
+}
+
+// The pages whose revision is later than any in the held script.
+fn issued_since(held: [Page], pages: [Page]) -> List<Page> {
+  claim every page: Page {
+    result.has(page)
+      == (pages.has(page) and every old_page in held { old_page.revision < page.revision })
+  }
+
+  latest = held.max_by(page => page.revision) else return copy pages
+  pages.filter(page => page.revision > latest.revision)
+}
+
+// A star anywhere else wouldn't be printed.
+fn are_on_sheets(found: Stars, sheets: [Page]) -> Bool {
+  line_counts = Map<Label, Size>.of(sheets, sheet => (sheet.label, sheet.line_count()))
+  found.held_words.all(
+    (line, _) => line_counts.get(line.page) is some(count) and line.index < count
+  )
+}
+
+// Changing only the starred lines gives back the held script, word for word. So each stretch
+// between them was in it, in the same order, and nothing is gone from its start or its end without
+// a star.
+fn misses_no_change(found: Stars, held: [Page], pages: [Page]) -> Bool {
+  var restored = List<Piece>()
+  for page in pages {
+    for index in 0..page.line_count() {
+      if found.held_words.get(Line { page: page.label, index }) is some(words) {
+        restored.extend(words)
+      } else if index < page.lines.size {
+        restored.append(words_of_lines(page.lines[index..index + 1]))
+      }
+    }
+  }
+
+  restored == held.flat_map(page => words_of_lines(page.lines))
+}
