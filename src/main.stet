@@ -10,9 +10,11 @@ import ./draft
 import ./issue { FailedCheck, Issue }
 import ./legacy { NotAScript, OldReader, OldWriter }
 import ./paging { NoRoomForSpeech }
+import ./pile { Pile }
 import ./printing { is_printout }
 import ./revising
 import ./script { Page, Paragraph }
+import ./stars { Stars }
 import ./summary
 
 // All that's ever written is an Issue, which has been checked.
@@ -20,12 +22,19 @@ claim never uses files except [files.read, save]
 claim never uses OldWriter
 
 // It was checked against the draft that was read, and against the issued script if there is one.
-claim before save(checked, _) {
+claim before save(checked, _, _) {
   last read_draft returned paragraphs and checked.draft == paragraphs
 }
 
-claim before save(checked, _) {
+claim before save(checked, _, _) {
   not read_issued called or (last read_issued returned pages and checked.previous == pages)
+}
+
+// The stars were checked against the same script, and they're on just the issue's sheets.
+claim before save(checked, pile, _) {
+  pile.held == checked.previous
+    and pile.pages == checked.pages
+    and every page: Page { pile.sheets.has(page) == checked.sheets.has(page) }
 }
 
 // Writes the pages of a shooting script, and keeps their numbers through its rewrites.
@@ -67,9 +76,12 @@ fn read_issued(file: cli.File) -> List<Page> {
 }
 
 // The folder appears whole or not at all, and never replaces one that's there.
-fn save(checked: Issue, folder: cli.File) {
+fn save(checked: Issue, pile: Pile, folder: cli.File) {
   claim never uses files except [file_trees.save_tree_with, add_files]
-  claim before add_files(_, issued) { identical(issued, checked) }
+  claim before add_files(_, issued, starred) {
+    identical(issued, checked) and identical(starred, pile)
+  }
+
   claim if succeeds { add_files returned _ }
   claim before file_trees.save_tree_with(_, options, _) { not options.replace_target }
 
@@ -77,19 +89,19 @@ fn save(checked: Issue, folder: cli.File) {
   file_trees.save_tree_with(
     folder.path(),
     options,
-    (edit tree) => add_files(edit tree, checked),
+    (edit tree) => add_files(edit tree, checked, pile),
   ) catch e {
     fail Failure { exit_code: bad_file, message: "{folder}: {e}" }
   }
 }
 
 // The crew gets the pages that were checked, with all of their words.
-fn add_files(edit tree: file_trees.TreeWriter, checked: Issue) {
+fn add_files(edit tree: file_trees.TreeWriter, checked: Issue, pile: Pile) {
   claim never uses files except [add_file]
   claim before add_file(_, name, text) {
     (name == "script.lsp" and text == checked.file)
-      or (name == "script.txt" and is_printout(text, checked.pages))
-      or (name == "sheets.txt" and is_printout(text, checked.sheets))
+      or (name == "script.txt" and is_printout(text, checked.pages, Stars {}))
+      or (name == "sheets.txt" and is_printout(text, pile.sheets, pile.stars))
   }
 
   claim if succeeds {
@@ -100,7 +112,7 @@ fn add_files(edit tree: file_trees.TreeWriter, checked: Issue) {
 
   add_file(edit tree, "script.lsp", checked.file)
   add_file(edit tree, "script.txt", printing.printed(checked.pages))
-  add_file(edit tree, "sheets.txt", printing.printed(checked.sheets))
+  add_file(edit tree, "sheets.txt", printing.printed(pile.sheets, pile.stars))
 }
 
 fn add_file(edit tree: file_trees.TreeWriter, name: Str, text: Str) {
@@ -112,7 +124,7 @@ fn lock(draft_file: cli.File, folder: cli.File) {
 
   paragraphs = read_draft(draft_file)
   first = Issue.checked([], paragraphs, paging.first_pages(paragraphs))
-  save(first, folder)
+  save(first, Pile.of_issue(first), folder)
   Console.print("locked {first.pages.size.with_noun("page", "pages")}")
 }
 
@@ -122,8 +134,9 @@ fn revise(script_file: cli.File, draft_file: cli.File, folder: cli.File) {
   previous = read_issued(script_file)
   paragraphs = read_draft(draft_file)
   revised = Issue.checked(previous, paragraphs, revising.sheets_for(previous, paragraphs))
-  save(revised, folder)
-  for line in summary.lines(revised) { Console.print(line) }
+  pile = Pile.of_issue(revised)
+  save(revised, pile, folder)
+  for line in summary.lines(pile) { Console.print(line) }
 }
 
 fn report(exit_code: u8, message: Str) -> u8 {

@@ -1,4 +1,5 @@
 // These tests run the real main on a simulated machine, with the real Python reader.
+import crc
 import server/scenarios {
   CommandResult, check_all_or_nothing, check_concurrent, read_file, run_command, write_file,
 }
@@ -89,10 +90,10 @@ test "revise issues overflow pages and notices, night after night" with scenario
     expect run_command("revise white/script.lsp second -o blue") == CommandResult {
       stdout: """
         revision 1: 4 sheets
-        replace page 1
-        add page 1A
-        replace page 3
-        replace page 4 (now blank)
+        replace page 1: 1 star
+        add page 1A: 0 stars
+        replace page 3: 1 star
+        replace page 4 (now blank): 1 star
         scene 3 is cut
 
         """,
@@ -100,8 +101,9 @@ test "revise issues overflow pages and notices, night after night" with scenario
 
     write_file("third", longer + full_scene(2, 1) + "Son.")
     expect run_command("revise blue/script.lsp third -o pink").stdout
-      == "revision 2: 1 sheet\nadd page 2A\n"
-    expect read_file("pink/sheets.txt") == "Revision 2{"2A.".pad_start(50)}\n\nSon.\n\x0c"
+      == "revision 2: 1 sheet\nadd page 2A: 1 star\n"
+    expect read_file("pink/sheets.txt")
+      == "Revision 2{"2A.".pad_start(50)}\n\nSon.{" ".repeat(57)}*\n\x0c"
   })
 }
 
@@ -144,5 +146,109 @@ test "whatever fails, a revision is saved whole or not at all" with scenarios {
     _ = run_command("lock draft -o white")
     write_file("second", first_draft.replace("Vapur", "Tren"))
     check_all_or_nothing("revise white/script.lsp second -o blue")
+  })
+}
+
+// A script in the paged format, given the records between its first and last lines.
+fn paged(records: Str) -> Text {
+  body = "%LSP1\n{records}\n"
+  "{body}%END {crc.crc32(0, body).hex(8)}\n"
+}
+
+fn starred_lines(path: Str) -> List<Text> {
+  text = read_file(path) else panic("the file was saved")
+  text.lines().filter_map(line => copy (try line.strip_suffix("*")).trim())
+}
+
+// Returns the summary, followed by the starred lines.
+fn starred_revision(records: Str, text: Str) -> List<Text> {
+  write_file("white.lsp", paged(records))
+  write_file("second", text)
+  outcome = run_command("revise white.lsp second --out blue")
+  expect outcome.exit_code == 0
+  expect starred_lines("blue/script.txt").is_empty() and starred_lines("blue/script.lsp").is_empty()
+  outcome.stdout.lines().map(line => copy line) + starred_lines("blue/sheets.txt")
+}
+
+test "changed words and names are starred, and lines that only wrap differently aren't"
+    with scenarios {
+  with_tool(() => {
+    records = """
+      =1 0
+      H|1 İÇ. KAHVEHANE - GECE
+      A|Yağmur camları döver.
+      N|AYŞE
+      S|Seni dün akşam iskelede bekledim
+      S+ ama son vapur kalkana kadar gelen
+      S+ giden olmadı, eve yalnız döndüm.
+      N|ALİ
+      S|Haberim yoktu.
+      """
+
+    text = "# 1 İÇ. KAHVEHANE - GECE\nYağmur camları döver.\n\n@AYŞE\n"
+      + "Seni geçen perşembe iskelede bekledim ama son vapur kalkana kadar gelen giden olmadı, "
+      + "eve yalnız döndüm.\n\n@ÇAĞRI\nHaberim yoktu.\n"
+    expect starred_revision(records, text)
+      == ["revision 1: 1 sheet", "replace page 1: 2 stars", "Seni geçen perşembe iskelede", "ÇAĞRI"]
+  })
+}
+
+test "each cut leaves a star on a sheet" with scenarios {
+  with_tool(() => {
+    records = "=1 0\nH|1 İÇ. KONAK - GECE\nA|Kapı açılır.\nA|Lamba söner.\n=2 0\nA|Saat vurur.\n"
+      + "=3 0\nA|Perde kıpırdar.\nA|Kedi kaçar.\n=4 0\nA|Rüzgâr eser.\n=5 0\nA|Telefon çalar.\n"
+      + "=6 0\nA|Mum erir.\n=7 0\nH|2 DIŞ. İSKELE - GECE\nA|Son vapur kalkar.\n"
+      + "H|3 DIŞ. SOKAK - GÜN\nA|Simitçi geçer."
+    text = "# 1 İÇ. KONAK - GECE\nKapı açılır.\nSaat vurur.\nKedi kaçar.\nRüzgâr eser.\n"
+      + "Mum erir.\n# 3 DIŞ. SOKAK - GÜN\nSimitçi geçer.\n"
+    expect starred_revision(records, text) == [
+      "revision 1: 4 sheets",
+      "replace page 1: 1 star",
+      "replace page 3: 1 star",
+      "replace page 5 (now blank): 1 star",
+      "replace page 7: 1 star",
+      "scene 2 is cut",
+      "Kapı açılır.",
+      "Kedi kaçar.",
+      "(PAGE 5 OMITTED)",
+      "2 OMITTED",
+    ]
+  })
+}
+
+test "a line that slides to a lettered page isn't starred" with scenarios {
+  with_tool(() => {
+    steps = List.filled_by(27, at => "Basamak {at + 1} gıcırdar.")
+    records = "=1 0\nH|1 İÇ. KONAK - GECE\nA|{steps.join("\nA|")}\n"
+      + "=2 0\nH|2 DIŞ. İSKELE - GECE\nA|Son vapur kalkar."
+    text = "# 1 İÇ. KONAK - GECE\nAyşe mumu yakar.\n{steps.join("\n")}\n"
+      + "# 2 DIŞ. İSKELE - GECE\nSon vapur kalkar.\n"
+    expect starred_revision(records, text) == [
+      "revision 1: 2 sheets",
+      "replace page 1: 1 star",
+      "add page 1A: 0 stars",
+      "Ayşe mumu yakar.",
+    ]
+  })
+}
+
+test "a speech that repeats one on a page that stays is starred" with scenarios {
+  with_tool(() => {
+    records =
+      "=1 0\nH|1 İÇ. KONAK - GECE\nN|AYŞE\nS|Geliyor musun?\nN|ALİ\nS|Evet.\n=2 0\nA|Kapı kapanır."
+    text = "# 1 İÇ. KONAK - GECE\n@AYŞE\nGeliyor musun?\n\n@ALİ\nEvet.\n\n@ALİ\nEvet.\n\n"
+      + "Kapı kapanır.\n"
+    expect starred_revision(records, text)
+      == ["revision 1: 1 sheet", "add page 1A: 2 stars", "ALİ", "Evet."]
+  })
+}
+
+test "a word that now starts a paragraph is starred, though it prints the same" with scenarios {
+  with_tool(() => {
+    records =
+      "=1 0\nH|1 İÇ. KONAK - GECE\nN|AYŞE\nS|Seni dün akşam iskelede bekledim.\nS+ Gelmedin."
+    text = "# 1 İÇ. KONAK - GECE\n@AYŞE\nSeni dün akşam iskelede bekledim.\nGelmedin.\n"
+    expect starred_revision(records, text)
+      == ["revision 1: 1 sheet", "replace page 1: 1 star", "Gelmedin."]
   })
 }

@@ -73,7 +73,7 @@ fn misses_no_change(found: Stars, held: [Page], pages: [Page]) -> Bool {
   var restored = List<Piece>()
   for page in pages {
     for index in 0..page.line_count() {
-      if found.held_words.get(Line { page: page.label, index }) is some(words) {
+      if found.held_words.get(Line { page: copy page.label, index }) is some(words) {
         restored.extend(words)
       } else if index < page.lines.size {
         restored.append(words_of_lines(page.lines[index..index + 1]))

@@ -1,5 +1,6 @@
 import ./labels { Label }
 import ./script { Piece }
+import ./stars { Line }
 
 test "a page has its revision and number at the top, and each kind of line at its indent" {
   page = Page {
@@ -32,6 +33,35 @@ test "a page has its revision and number at the top, and each kind of line at it
 test "a blank page says that nothing is missing" {
   page = Page { label: Label { number: 4 }, revision: 1, lines: [] }
   expect printed([page]).ends_with(" 4.\n\n(PAGE 4 OMITTED)\n\x0c")
+}
+
+test "a starred line is padded to 61 characters, however it's indented or spelled" {
+  (label, blank) = (Label { number: 1 }, Label { number: 2 })
+  lines = [
+    Piece { kind: :action, text: "ş".repeat(60) },
+    Piece { kind: :speaker, text: "AYŞE" },
+    Piece { kind: :speech, text: "Gel." },
+  ]
+
+  starred = [
+    Line { page: label, index: 0 },
+    Line { page: label, index: 1 },
+    Line { page: blank, index: 0 },
+  ]
+  stars = Stars { held_words: Map.of(starred, line => (line, List<Piece>())) }
+  pages = [Page { label, revision: 1, lines }, Page { label: blank, revision: 1, lines: [] }]
+  expect printed(pages, stars) == """
+    Revision 1                                                1.
+
+    {"ş".repeat(60)} *
+
+                          AYŞE                                   *
+              Gel.
+    \x0cRevision 1                                                2.
+
+    (PAGE 2 OMITTED)                                             *
+    \x0c
+    """
 }
 
 test "each page has its own piece of paper, and no page means no paper" {

@@ -12,6 +12,12 @@ pub data Stars { held_words: Map<Line, List<Piece>> = Map() }
 
 pub fn Stars.has(self, page: Label, index: Size) -> Bool { @held_words.has(Line { page, index }) }
 
+pub fn Stars.count_on(self, page: Page) -> Size {
+  List
+    .filled_by(page.line_count(), index => @has(page.label, index))
+    .count(is_starred => is_starred)
+}
+
 // A page that has the words it had is matched with itself, wherever else those words are. So the
 // text is compared a run of sheets at a time, from one such page to the next.
 pub fn find(held: [Page], pages: [Page]) -> Stars {
@@ -55,7 +61,7 @@ fn Stars.add_run(edit self, replaced: [Page], sheets: [Page]) {
       if sheet.lines.is_empty() or any at in start..new_done { needs_star(origins, at) } {
         // If the next word is new, its line is starred too, and takes the held words instead.
         old_end = origins[new_done] else old_done
-        @held_words[Line { page: sheet.label, index }] = copy old_words[old_done..old_end]
+        @held_words[Line { page: copy sheet.label, index }] = copy old_words[old_done..old_end]
         old_done = old_end
       } else {
         old_done += count

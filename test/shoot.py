@@ -51,10 +51,12 @@ def expected_words(scenes):
 
 
 def printed_pages(path):
-    """Maps each page's number to its lines."""
+    """Maps each page's number to its lines, without their stars."""
     pages = {}
     for page in Path(path).read_bytes().decode().split("\f")[:-1]:
         header, _, *lines = page.splitlines()
+        if Path(path).name == "sheets.txt":
+            lines = [line[:61].rstrip(" ") if line[61:] == "*" else line for line in lines]
         label = header.split()[-1].rstrip(".")
         assert label not in pages and len(lines) <= 55 and all(len(line) <= 60 for line in lines), label
         pages[label] = [] if lines == [f"(PAGE {label} OMITTED)"] else lines
