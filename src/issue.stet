@@ -89,7 +89,7 @@ spec fn is_replaced(page: Page, sheets: [Page]) -> Bool {
   any sheet in sheets { sheet.label == page.label }
 }
 
-fn swap_in(previous: [Page], sheets: [Page]) -> List<Page> {
+pub fn swap_in(previous: [Page], sheets: [Page]) -> List<Page> {
   claim is_swap(previous, sheets, result)
 
   replaced = Set<Label>.of(sheets.map(sheet => sheet.label))

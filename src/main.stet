@@ -1,7 +1,8 @@
 // script-pages lock DRAFT --out FOLDER
 // script-pages revise SCRIPT DRAFT --out FOLDER
+// script-pages catch-up HELD CURRENT --out FOLDER
 //
-// Reads the files, and saves an issue in a new folder.
+// Reads the files, and saves an issue or a catch-up in a new folder.
 import cli
 import file_trees
 import io
@@ -10,42 +11,52 @@ import ./draft
 import ./issue { FailedCheck, Issue }
 import ./legacy { NotAScript, OldReader, OldWriter }
 import ./paging { NoRoomForSpeech }
-import ./pile { Pile }
+import ./pile { NotAnEarlierIssue, Pile }
 import ./printing { is_printout }
 import ./revising
 import ./script { Page, Paragraph }
 import ./stars { Stars }
 import ./summary
 
-// All that's ever written is an Issue, which has been checked.
+// All that's ever written is an Issue and a Pile, which have been checked.
 claim never uses files except [files.read, save]
 claim never uses OldWriter
 
-// It was checked against the draft that was read, and against the issued script if there is one.
-claim before save(checked, _, _) {
-  last read_draft returned paragraphs and checked.draft == paragraphs
+// An issue was checked against the draft that was read, and against the issued script if there is
+// one. A run that reads a draft doesn't save sheets without their issue.
+claim before save(issued, _, _) {
+  if issued is some(checked) {
+    last read_draft returned paragraphs and checked.draft == paragraphs
+  } else {
+    not read_draft called
+  }
 }
 
-claim before save(checked, _, _) {
-  not read_issued called or (last read_issued returned pages and checked.previous == pages)
+claim before save(issued, _, _) {
+  if issued is some(checked) {
+    not read_issued called or (last read_issued returned pages and checked.previous == pages)
+  }
 }
 
 // The stars were checked against the same script, and they're on just the issue's sheets.
-claim before save(checked, pile, _) {
-  pile.held == checked.previous
-    and pile.pages == checked.pages
-    and every page: Page { pile.sheets.has(page) == checked.sheets.has(page) }
+claim before save(issued, pile, _) {
+  if issued is some(checked) {
+    pile.held == checked.previous
+      and pile.pages == checked.pages
+      and every page: Page { pile.sheets.has(page) == checked.sheets.has(page) }
+  }
 }
 
 // Writes the pages of a shooting script, and keeps their numbers through its rewrites.
 data Options { command: Command }
 
 type Command =
-  | lock(draft: cli.File, Output)                      // number a draft's pages for its first issue
+  | lock(draft: cli.File, Output)  // number a draft's pages for its first issue
   | revise(script: cli.File, draft: cli.File, Output)  // issue the pages that a new draft changes
+  | catch_up(held: cli.File, current: cli.File, Output)  // gather the sheets of missed nights
 
 data Output {
-  out: cli.File,  // a new folder for the script and its sheets
+  out: cli.File,  // a new folder for the sheets, and the script if it's new
 }
 
 Options is cli.Cli { command as "COMMAND" }
@@ -75,11 +86,12 @@ fn read_issued(file: cli.File) -> List<Page> {
   }
 }
 
-// The folder appears whole or not at all, and never replaces one that's there.
-fn save(checked: Issue, pile: Pile, folder: cli.File) {
+// The folder appears whole or not at all, and never replaces one that's there. A catch-up has no
+// issue.
+fn save(issued: read Issue?, pile: Pile, folder: cli.File) {
   claim never uses files except [file_trees.save_tree_with, add_files]
-  claim before add_files(_, issued, starred) {
-    identical(issued, checked) and identical(starred, pile)
+  claim before add_files(_, added_issue, added_pile) {
+    identical(added_issue, issued) and identical(added_pile, pile)
   }
 
   claim if succeeds { add_files returned _ }
@@ -89,29 +101,33 @@ fn save(checked: Issue, pile: Pile, folder: cli.File) {
   file_trees.save_tree_with(
     folder.path(),
     options,
-    (edit tree) => add_files(edit tree, checked, pile),
+    (edit tree) => add_files(edit tree, issued, pile),
   ) catch e {
     fail Failure { exit_code: bad_file, message: "{folder}: {e}" }
   }
 }
 
 // The crew gets the pages that were checked, with all of their words.
-fn add_files(edit tree: file_trees.TreeWriter, checked: Issue, pile: Pile) {
+fn add_files(edit tree: file_trees.TreeWriter, issued: read Issue?, pile: Pile) {
   claim never uses files except [add_file]
   claim before add_file(_, name, text) {
-    (name == "script.lsp" and text == checked.file)
-      or (name == "script.txt" and is_printout(text, checked.pages, Stars {}))
+    (name == "script.lsp" and issued is some(checked) and text == checked.file)
+      or (name == "script.txt"
+        and issued is some(checked)
+        and is_printout(text, checked.pages, Stars {}))
       or (name == "sheets.txt" and is_printout(text, pile.sheets, pile.stars))
   }
 
-  claim if succeeds {
-    add_file(name: "script.lsp") returned _
-      and add_file(name: "script.txt") returned _
-      and add_file(name: "sheets.txt") returned _
+  claim if succeeds { add_file(name: "sheets.txt") returned _ }
+  claim if succeeds and issued is not none {
+    add_file(name: "script.lsp") returned _ and add_file(name: "script.txt") returned _
   }
 
-  add_file(edit tree, "script.lsp", checked.file)
-  add_file(edit tree, "script.txt", printing.printed(checked.pages))
+  if issued is some(checked) {
+    add_file(edit tree, "script.lsp", checked.file)
+    add_file(edit tree, "script.txt", printing.printed(checked.pages))
+  }
+
   add_file(edit tree, "sheets.txt", printing.printed(pile.sheets, pile.stars))
 }
 
@@ -139,6 +155,25 @@ fn revise(script_file: cli.File, draft_file: cli.File, folder: cli.File) {
   for line in summary.lines(pile) { Console.print(line) }
 }
 
+fn catch_up(held_file: cli.File, current_file: cli.File, folder: cli.File) {
+  claim before Console.print(_) { save returned _ }
+  claim before save(issued, pile, _) {
+    issued is none
+      and (any read_issued(file) returned pages { file == held_file and pages == pile.held })
+      and (any read_issued(file) returned pages { file == current_file and pages == pile.pages })
+  }
+
+  held = read_issued(held_file)
+  current = read_issued(current_file)
+  pile = Pile.of_missed_nights(held, current) catch NotAnEarlierIssue {} {
+    message = "{held_file} isn't an earlier issue of {current_file}"
+    fail Failure { exit_code: bad_input, message }
+  }
+
+  save(none, pile, folder)
+  for line in summary.lines(pile) { Console.print(line) }
+}
+
 fn report(exit_code: u8, message: Str) -> u8 {
   io.report(exit_code, "script-pages: {system.unquoted_line(message)}")
 }
@@ -149,6 +184,7 @@ fn main() -> u8 {
     match options.command {
       :lock(draft_file, output) => lock(draft_file, output.out)
       :revise(script_file, draft_file, output) => revise(script_file, draft_file, output.out)
+      :catch_up(held_file, current_file, output) => catch_up(held_file, current_file, output.out)
     }
   } catch e {
     return match e {

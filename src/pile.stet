@@ -1,6 +1,6 @@
 // A pile is the starred sheets that make a script which the crew holds into a later one. It can
 // only be made here, by checking the stars, so what proposes them needs no proof.
-import ./issue { FailedCheck, Issue, is_swap }
+import ./issue { FailedCheck, Issue, is_swap, swap_in }
 import ./labels { Label }
 import ./script { Page, Piece }
 import ./stars { Line, Stars }
@@ -32,6 +32,17 @@ pub fn Pile.of_issue(issued: Issue) -> Pile {
   }
 
   starred(issued.previous, issued.pages, issued_since(issued.previous, issued.pages))
+}
+
+// The sheets that were issued since `held` wouldn't make it into the current script.
+pub data NotAnEarlierIssue {}
+
+pub fn Pile.of_missed_nights(held: [Page], current: [Page]) -> Pile {
+  claim if succeeds { result.held == held and result.pages == current }
+
+  sheets = issued_since(held, current)
+  if swap_in(held, sheets) != current { fail NotAnEarlierIssue {} }
+  starred(held, current, sheets)
 }
 
 fn starred(held: [Page], pages: [Page], take sheets: List<Page>) -> Pile {

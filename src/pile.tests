@@ -195,3 +195,35 @@ test "so they were when scenes are cut and speeches move" (
   issued = Issue.checked(locked, text, sheets_for(locked, text, max_height))
   expect has_stretches_in_order(Pile.of_issue(issued))
 }
+
+test "a catch-up from any night gives the last script, with the stars that the rules give" (
+  nights: [Night; 5],
+  max_height: Height,
+) {
+  issues = shoot(nights, 10_000, max_height)
+  for at, held in issues {
+    pile = Pile.of_missed_nights(held.pages, issues[4].pages)
+    expect rows_of(pile).map(row => row.is_starred) == expected_stars(pile)
+
+    // It has the last sheet that went out for each page.
+    var missed = Map<Label, Page>()
+    for sheet in issues[at + 1..].flat_map(issued => issued.sheets) { missed[sheet.label] = sheet }
+    expect pile.sheets == missed.values().sorted_by(sheet => sheet.label)
+  }
+}
+
+test "however the words repeat, a catch-up misses no change, and only goes forward" (
+  nights: [Night; 5],
+  vocabulary: Vocabulary,
+  max_height: Height,
+) {
+  issues = shoot(nights, vocabulary, max_height)
+  for at in 1..issues.size {
+    (first, previous, current) = (issues[0].pages, issues[at].previous, issues[at].pages)
+    expect has_stretches_in_order(Pile.of_missed_nights(first, current))
+    expect Pile.of_missed_nights(previous, current) == Pile.of_issue(issues[at])
+    if current != first {
+      expect Pile.of_missed_nights(current, first) fails NotAnEarlierIssue {}
+    }
+  }
+}
