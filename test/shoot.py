@@ -94,10 +94,55 @@ def most_that_can_stay(binder, scenes):
     return len(ends)
 
 
+def run(*arguments):
+    return subprocess.run([os.environ["PROGRAM"], *arguments], check=True, stdout=subprocess.PIPE).stdout.decode()
+
+
+def starred_lines(path):
+    """Maps each sheet's number to the positions of its starred lines."""
+    sheets = (page.splitlines() for page in Path(path).read_bytes().decode().split("\f")[:-1])
+    return {
+        header.split()[-1].rstrip("."): {at for at, line in enumerate(lines) if line[61:] == "*"}
+        for header, _, *lines in sheets
+    }
+
+
+def check_stars(held, folder, summary):
+    """Swaps a folder's sheets into a copy of the held binder, and reads only the starred lines."""
+    stars, sheets = starred_lines(f"{folder}/sheets.txt"), printed_pages(f"{folder}/sheets.txt")
+    counts = re.findall(r"^(add|replace) page (\w+).*: (\d+) stars?$", summary, re.MULTILINE)
+    assert counts == [("replace" if label in held else "add", label, str(len(stars[label]))) for label in stars]
+    assert all(lines or stars[label] == {0} for label, lines in sheets.items()), "a blank sheet has no star"
+
+    binder, stretches = held | sheets, [[]]
+    for label in sorted(binder, key=position):
+        for at, line in enumerate(binder[label] or [""]):
+            if at in stars.get(label, ()):
+                stretches.append([])
+            else:
+                stretches[-1] += words_on([line])
+
+    text, done = flat(word for label in sorted(held, key=position) for word in words_on(held[label])), 0
+    for stretch in map(flat, stretches):
+        assert (start := text.find(stretch, done)) >= 0, "the stars miss a change"
+        done = start + len(stretch) - 1
+
+
+def catch_up(held, held_folder, folder):
+    """Brings a binder up to the issue in `folder`, and returns the summary and the sheets."""
+    pack = f"{held_folder}-to-{folder}"
+    summary = run("catch-up", f"{held_folder}/script.lsp", f"{folder}/script.lsp", "--out", pack)
+    assert os.listdir(pack) == ["sheets.txt"]
+    assert held | printed_pages(f"{pack}/sheets.txt") == printed_pages(f"{folder}/script.txt")
+    assert revisions(f"{held_folder}/script.txt") | revisions(f"{pack}/sheets.txt") == revisions(f"{folder}/script.txt")
+    check_stars(held, pack, summary)
+    return summary, Path(f"{pack}/sheets.txt").read_bytes()
+
+
 def issue(binder, scenes, command, folder):
     """Runs a command, swaps its sheets into the binder, checks the binder, and returns the sheets."""
     write_draft(scenes)
-    subprocess.run([os.environ["PROGRAM"], *command, "draft", "--out", folder], check=True, stdout=subprocess.DEVNULL)
+    summary = run(*command, "draft", "--out", folder)
     sheets = printed_pages(f"{folder}/sheets.txt")
     assert all(binder.get(label) != lines for label, lines in sheets.items()), "a sheet changes nothing"
     assert not binder or all(label in binder or not label.isdigit() for label in sheets), "a new page has no letter"
@@ -106,6 +151,13 @@ def issue(binder, scenes, command, folder):
     stamps = dict.fromkeys(sheets, max(earlier.values(), default=-1) + 1)
     assert revisions(f"{folder}/sheets.txt") == stamps, "a sheet has the wrong revision"
     assert revisions(f"{folder}/script.txt") == earlier | stamps
+
+    if binder:
+        check_stars(binder, folder, summary)
+        tonight = summary, Path(f"{folder}/sheets.txt").read_bytes()
+        assert catch_up(binder, Path(command[1]).parent, folder) == tonight
+    else:
+        assert not any(starred_lines(f"{folder}/sheets.txt").values()), "a first issue has stars"
 
     binder.update(sheets)
     in_order = sorted(binder.items(), key=lambda page: position(page[0]))
@@ -142,6 +194,23 @@ def shoot(name, scene_count, nights, rewrites):
     paragraphs = next(blocks for _, blocks in scenes[scene_count // 2 :] if blocks)[-1]
     paragraphs[-1] = paragraphs[-1][0], paragraphs[-1][1][:-1] + "!"
     assert len(issue(binder, scenes, ["revise", f"{name}{nights}/script.lsp"], f"{name}-last")) == 1
+    assert [len(lines) for lines in starred_lines(f"{name}-last/sheets.txt").values()] == [1]
+
+    for night in range(0, nights, 5):
+        catch_up(printed_pages(f"{name}{night}/script.txt"), f"{name}{night}", f"{name}-last")
+
+
+def rename(name, scene_count):
+    """Renames a character, which changes nearly every page, and stars just the names."""
+    scenes, binder = [(str(number + 1), scene()) for number in range(scene_count)], {}
+    issue(binder, scenes, ["lock"], name)
+    speeches = [each for _, blocks in scenes for each in blocks if each[0] == ("name", "ALİ")]
+    for paragraphs in speeches:
+        paragraphs[0] = "name", "VELİ"
+
+    sheets = issue(binder, scenes, ["revise", f"{name}/script.lsp"], f"{name}1")
+    starred = [sheets[label][at].strip() for label, lines in starred_lines(f"{name}1/sheets.txt").items() for at in lines]
+    assert starred == ["VELİ"] * len(speeches)
 
 
 def reorder(name, scene_count, drafts):
@@ -158,3 +227,4 @@ def reorder(name, scene_count, drafts):
 shoot("episode", scene_count=80, nights=25, rewrites=12)  # about 130 pages
 shoot("season", scene_count=2400, nights=1, rewrites=1500)  # about 4,000 pages
 reorder("moves", scene_count=12, drafts=40)
+rename("renamed", scene_count=600)  # about 1,000 pages
