@@ -14,11 +14,13 @@ pub type Pile {
 }
   claim @sheets == issued_since(@held, @pages)
   claim is_swap(@held, @sheets, @pages)
-  claim are_on_sheets(@stars, @sheets)
   claim if @held.is_empty() {
-    @stars.held_words.is_empty()
+    @stars == Stars {}
   } else {
-    misses_no_change(@stars, @held, @pages)
+    identical(@stars, stars.find(@held, @pages))
+  }
+  claim if not @held.is_empty() {
+    are_on_sheets(@stars, @sheets) and misses_no_change(@stars, @held, @pages)
   }
 
 // A first issue has no stars, since there's nothing to compare it with.
@@ -43,6 +45,12 @@ pub fn Pile.of_missed_nights(held: [Page], current: [Page]) -> Pile {
   sheets = issued_since(held, current)
   if swap_in(held, sheets) != current { fail NotAnEarlierIssue {} }
   starred(held, current, sheets)
+}
+
+// A pile depends only on its two scripts, so a catch-up for one night is that night's pile.
+pub proof fn scripts_decide_the_pile(first: Pile, second: Pile) {
+  require first.held == second.held, first.pages == second.pages
+  claim first.sheets == second.sheets and first.stars == second.stars
 }
 
 fn starred(held: [Page], pages: [Page], take sheets: List<Page>) -> Pile {

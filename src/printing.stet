@@ -20,14 +20,17 @@ spec fn shows(text: [u8], pages: [Page], stars: Stars) -> Bool {
 }
 
 spec fn top_words(page: Page, stars: Stars) -> List<List<u8>> {
-  stamp = if page.revision == 0 { [] } else { "Revision {page.revision} ".word_list() }
-  note = if page.lines.is_empty() {
-    "(PAGE {page.label} OMITTED)".word_list() + star_words(stars.has(page.label, 0))
-  } else {
-    []
-  }
+  header_words(page) + note_words(page, stars)
+}
 
-  stamp + "{page.label}.".word_list() + note
+spec fn header_words(page: Page) -> List<List<u8>> {
+  stamp = if page.revision == 0 { [] } else { "Revision {page.revision} ".word_list() }
+  stamp + "{page.label}.".word_list()
+}
+
+spec fn note_words(page: Page, stars: Stars) -> List<List<u8>> {
+  if not page.lines.is_empty() { return [] }
+  "(PAGE {page.label} OMITTED)".word_list() + star_words(stars.has(page.label, 0))
 }
 
 // The words of a page's first `count` lines.
@@ -91,21 +94,36 @@ fn top_of(page: Page, stars: Stars) -> Text {
   claim result.word_list() == top_words(page, stars)
   claim ends_word(result) and not result.bytes.has(form_feed)
 
+  header = header_of(page)
+  note = note_on(page, stars)
+  proof words_add_up(header, note)
+  header + note
+}
+
+fn header_of(page: Page) -> Text {
+  claim result.word_list() == header_words(page)
+  claim ends_word(result) and not result.bytes.has(form_feed)
+
   stamp = if page.revision == 0 { "" } else { "Revision {page.revision} " }
   number = "{page.label}."
   header = "{stamp}{number.pad_start(page_width - stamp.size)}\n\n"
-  note = if page.lines.is_empty() {
-    ended("(PAGE {page.label} OMITTED)", stars.has(page.label, 0))
-  } else {
-    ""
-  }
 
   spec padding = repeated_byte(' ', page_width - stamp.size - number.char_count())
+  prove not stamp.bytes.has(form_feed)
+  prove not number.bytes.has(form_feed)
+  prove not padding.has(form_feed)
   proof blanks_add_no_words(padding, number)
   proof words_add_up(stamp, padding + number)
   proof words_add_up(stamp + (padding + number), "\n\n")
-  proof words_add_up(header, note)
-  header + note
+  header
+}
+
+fn note_on(page: Page, stars: Stars) -> Text {
+  claim result.word_list() == note_words(page, stars)
+  claim ends_word(result) and not result.bytes.has(form_feed)
+
+  if not page.lines.is_empty() { return "" }
+  ended("(PAGE {page.label} OMITTED)", stars.has(page.label, 0))
 }
 
 fn printed_line(line: Piece, is_first: Bool, is_starred: Bool) -> Text {
