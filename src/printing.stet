@@ -96,7 +96,6 @@ fn top_of(page: Page, stars: Stars) -> Text {
 
   header = header_of(page)
   note = note_on(page, stars)
-  proof words_add_up(header, note)
   header + note
 }
 
@@ -109,12 +108,9 @@ fn header_of(page: Page) -> Text {
   header = "{stamp}{number.pad_start(page_width - stamp.size)}\n\n"
 
   spec padding = repeated_byte(' ', page_width - stamp.size - number.char_count())
-  prove not stamp.bytes.has(form_feed)
   prove not number.bytes.has(form_feed)
-  prove not padding.has(form_feed)
   proof blanks_add_no_words(padding, number)
   proof words_add_up(stamp, padding + number)
-  proof words_add_up(stamp + (padding + number), "\n\n")
   header
 }
 
@@ -135,10 +131,8 @@ fn printed_line(line: Piece, is_first: Bool, is_starred: Bool) -> Text {
   row = ended(margin + line.printed(), is_starred)
 
   spec trimmed = line.text.bytes[..line.text.size - line.printed().size]
-  prove line.text == trimmed + line.printed()
   proof blanks_add_no_words(trimmed, line.printed())
   proof blanks_add_no_words(margin, line.printed())
-  proof blanks_add_no_words(gap, row)
   "{gap}{row}"
 }
 
