@@ -1,12 +1,15 @@
 # Notes
 
 ## Open questions
-- **Is the star a line's 61st character, or its 62nd?** It's the 62nd: the line is padded to 61, and the
-  star follows. So a full line of 60 still has a space in front of its star.
-- **In a catch-up, does a page that was changed back get the star for text removed right after it?** No.
-  It has no stars, so it counts as a page that stays, and the star goes to the word after the gap.
-- **And if that page was blank, and is blank again?** Its "(PAGE 4 OMITTED)" is starred, like every blank
-  sheet's.
+- **Does a page go out when only its cue changes,** as when the speaker is renamed on the page before?
+  Yes, with the lines and the number that it had. Otherwise the crew's copy would name the wrong speaker,
+  against rules 1 and 11. So for rule 2, a cue is part of its page's contents.
+- **Is a cue ever starred?** Yes, when the speaker has changed, and the summary counts that star. The exact
+  rule is under "Stars and catch-ups".
+- **Should a catch-up add a page whose cue has changed, but whose lines and revision haven't?** It doesn't.
+  That comes of a rename that was issued before there were cues, and then the held page has no cue to be
+  wrong. But the files look the same if someone holds a discarded revision that issued that very page
+  under another speaker, and they'd keep its cue.
 
 ## Rules that must always hold
 1. Swapping the issued sheets into the previous script gives exactly the new text.
@@ -19,17 +22,18 @@
    catch-up.
 8. Reading only the starred lines misses no change. With the sheets swapped in, each unbroken stretch of
    unstarred lines, including pages that stay, was in the held script word for word, and the stretches
-   come in the same order.
+   come in the same order. Cues are no part of those stretches.
 9. Stars aside, swapping a catch-up into the held script gives exactly the current one.
 10. A catch-up for one night gives the same sheets.txt and summary as that night's `revise`.
+11. A printed page has a cue exactly when it opens in mid-speech, and the cue names that speech's speaker.
 
 ## Other rules
 - A page holds 55 lines. Action wraps at 60 characters, a name at 38, speech at 35 and a direction at
   25. A word that's wider than its column is split.
 - Text that's being laid out breaks between two speeches or paragraphs of action, and not after a
-  heading, unless that would leave the page more than half empty. There's no (MORE) or (CONT'D),
-  since those would make one page's contents depend on another's.
-- A page is unchanged if its words are, even where an earlier edit would now wrap them differently.
+  heading, unless that would leave the page more than half empty. There's no (MORE).
+- A page is unchanged if its words and its cue are, even where an earlier edit would now wrap the words
+  differently.
 - Splitting or joining a paragraph, or changing its spaces, changes the page, even if that's right at a
   line or page break and the sheet prints the same.
 - When scenes change places, the new order wins, and as many pages stay as it allows. So of a long scene
@@ -66,8 +70,20 @@
   with no spoken line, a tab or a control character inside a line, or a name whose directions leave
   no room on the page for the speech.
 
+## Cues
+- A page opens in mid-speech if its first line is speech or a direction. The name may be several pages
+  back, with blank pages between.
+- The cue is 22 spaces, the whole name, a space and "(CONT'D)", on one line however long. A name that ends
+  with exactly "(CONT'D)" doesn't get another.
+- It takes the place of the empty line under the page number, and uses none of the 55 lines.
+- The paged format stores no cues. An issued page counts as having the cue that its script gives it, so
+  none goes out merely because it was first printed without one.
+- Speech with no name above it, which only the old writer allows, has no cue.
+
 ## Stars and catch-ups
 - Only sheets.txt has stars, and not after `lock`. They never affect page breaks or which sheets go out.
+- A star is its line's 62nd character, so a full line of 60 has a space in front of it. A longer cue is
+  followed by a space and its star.
 - Sheets are compared word by word with the held script, so stars from earlier nights don't carry over.
 - A line is starred if it has a new or changed word. A word has also changed if its kind, the spaces
   before it, or whether it starts a paragraph has. Each part of a word that was split counts as a word.
@@ -75,9 +91,14 @@
   counts as removed and added, and never as the text of a page that stays.
 - Where text is removed and nothing replaces it, the line with the word before the gap is starred. If
   that word is missing or on a page that stays, it's the line with the word after, unless its page stays too.
-- A new notice is starred, and so is every blank sheet's "(PAGE 4 OMITTED)".
+- A new notice is starred, and so is every blank sheet's "(PAGE 4 OMITTED)", even in a catch-up where
+  the page was blank, and is blank again.
+- A cue is starred if the words under it were another speaker's, going by the first that isn't new. If all
+  of that speech's words on the sheet are new, it's starred if it replaces another cue on that page. So a
+  speech that only slides onto another sheet gets its cue without a star.
 - Changing one word of a long speech doesn't star all of it.
 - A catch-up has each page whose revision is later than the latest in the held script, once, in order,
-  with its own revision. That includes a page that was changed back, which has no stars.
+  with its own revision. That includes a page that was changed back, which has no stars. It counts as a
+  page that stays, so the star for text removed right after it goes to the word after the gap.
 - A page that was added and emptied on missed nights is in the catch-up, as "add page 1A (now blank)".
 - A catch-up is refused unless it makes the held script into the current one, revision numbers included.
