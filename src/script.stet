@@ -23,6 +23,9 @@ pub fn Piece.printed(self) -> Str { @text.trim_start() }
 
 pub fn Piece.opens_block(self) -> Bool { @kind.opens_block and not @continues }
 
+// Whether this is in the part of a speech that follows the name.
+pub fn Piece.is_mid_speech(self) -> Bool { @kind is :speech | :direction }
+
 // Whether this is the start of a heading or a notice.
 pub fn Piece.opens_scene(self) -> Bool { @kind is :heading | :omitted and not @continues }
 
