@@ -7,6 +7,7 @@ import cli
 import file_trees
 import io
 import system
+import ./cues { Cues }
 import ./draft
 import ./issue { FailedCheck, Issue }
 import ./legacy { NotAScript, OldReader, OldWriter }
@@ -107,15 +108,15 @@ fn save(issued: read Issue?, pile: Pile, folder: cli.File) {
   }
 }
 
-// The crew gets the pages that were checked, with all of their words.
+// The crew gets the pages that were checked, with all of their words and their script's cues.
 fn add_files(edit tree: file_trees.TreeWriter, issued: read Issue?, pile: Pile) {
   claim never uses files except [add_file]
   claim before add_file(_, name, text) {
     (name == "script.lsp" and issued is some(checked) and text == checked.file)
       or (name == "script.txt"
         and issued is some(checked)
-        and is_printout(text, checked.pages, Stars {}))
-      or (name == "sheets.txt" and is_printout(text, pile.sheets, pile.stars))
+        and is_printout(text, checked.pages, Cues.of(checked.pages), Stars {}))
+      or (name == "sheets.txt" and is_printout(text, pile.sheets, Cues.of(pile.pages), pile.stars))
   }
 
   claim if succeeds { add_file(name: "sheets.txt") returned _ }
@@ -125,10 +126,10 @@ fn add_files(edit tree: file_trees.TreeWriter, issued: read Issue?, pile: Pile) 
 
   if issued is some(checked) {
     add_file(edit tree, "script.lsp", checked.file)
-    add_file(edit tree, "script.txt", printing.printed(checked.pages))
+    add_file(edit tree, "script.txt", printing.printed(checked.pages, Cues.of(checked.pages)))
   }
 
-  add_file(edit tree, "sheets.txt", printing.printed(pile.sheets, pile.stars))
+  add_file(edit tree, "sheets.txt", printing.printed(pile.sheets, Cues.of(pile.pages), pile.stars))
 }
 
 fn add_file(edit tree: file_trees.TreeWriter, name: Str, text: Str) {

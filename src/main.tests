@@ -360,3 +360,101 @@ test "of a catch-up and an issue into one folder, only one is saved" with scenar
     check_concurrent("catch-up held current -o pack", "lock draft -o pack", busy: ["in progress"])
   })
 }
+
+// Each page's number, followed by the words of the line under it.
+fn tops(path: Str) -> List<Text> {
+  text = read_file(path) else panic("the file was saved")
+  text.split('\x0c').filter_map(page => {
+    [header, under, ..] = page.lines() else return none
+    ([try header.words().last()] + under.words().list()).join(" ")
+  })
+}
+
+fn letters(count: Size) -> List<Text> {
+  List.filled_by(count, at => "Sana {at + 1}. mektubu yazdım.")
+}
+
+test "lock prints a cue where a speech runs on to the next page" with scenarios {
+  with_tool(() => {
+    write_file("long", "# 1 İÇ. KONAK - GECE\n@AYŞE\n{letters(56).join("\n")}\n")
+    expect run_command("lock long --out white") == CommandResult { stdout: "locked 2 pages\n" }
+    expect tops("white/sheets.txt") == ["1.", "2. AYŞE (CONT'D)"]
+    expect read_file("white/script.txt") == read_file("white/sheets.txt")
+    expect read_file("white/script.lsp") is some(file) and not file.contains("CONT'D")
+  })
+}
+
+const pier_records = "=1 0\nH|1 İÇ. KONAK - GECE\nN|AYŞE\nS|Seni dün akşam iskelede bekledim\n"
+  + "=2 0\nS+ ama son tren de kalktı.\nN|ALİ\nS|Haberim yoktu."
+
+const pier_draft = "# 1 İÇ. KONAK - GECE\n@AYŞE\n"
+  + "Seni dün akşam iskelede bekledim ama son tren de kalktı.\n\n@ALİ\nHaberim yoktu.\n"
+
+test "a sheet takes its cue from a page that stays, in a revision and a catch-up" with scenarios {
+  with_tool(() => {
+    expect starred_revision(pier_records, pier_draft.replace("tren de", "vapur da"))
+      == ["revision 1: 1 sheet", "replace page 2: 1 star", "ama son vapur da kalktı."]
+    expect read_file("blue/sheets.txt") == """
+      Revision 1                                                2.
+                            AYŞE (CONT'D)
+                ama son vapur da kalktı.                           *
+
+                            ALİ
+                Haberim yoktu.
+      \x0c
+      """
+
+    expect run_command("catch-up white.lsp blue/script.lsp --out pack")
+      == CommandResult { stdout: "revision 1: 1 sheet\nreplace page 2: 1 star\n" }
+    expect read_file("pack/sheets.txt") == read_file("blue/sheets.txt")
+  })
+}
+
+test "a speech that slides to a lettered page gets its cue without a star" with scenarios {
+  with_tool(() => {
+    records = "=1 0\nH|1 İÇ. KONAK - GECE\nN|AYŞE\nS|{letters(52).join("\nS|")}\n"
+      + "=2 0\nH|2 DIŞ. İSKELE - GECE\nA|Son vapur kalkar."
+    text = "# 1 İÇ. KONAK - GECE\nKapı açılır.\n\n@AYŞE\n{letters(52).join("\n")}\n\n"
+      + "# 2 DIŞ. İSKELE - GECE\nSon vapur kalkar.\n"
+    expect starred_revision(records, text)
+      == ["revision 1: 2 sheets", "replace page 1: 1 star", "add page 1A: 0 stars", "Kapı açılır."]
+    expect tops("blue/sheets.txt") == ["1.", "1A. AYŞE (CONT'D)"]
+  })
+}
+
+test "a direction gets its cue from several pages back, past a blank one" with scenarios {
+  with_tool(() => {
+    records = "=1 0\nH|1 İÇ. KONAK - GECE\nN|ALİ\nS|Kim var orada?\nN|GÜLSÜM HANIM (DIŞ SES)\n"
+      + "S|Benim, oğlum.\n=2 0\nS|Kapıyı aç.\n=3 1\n=4 0\nD|(durur)\nS|Baban geldi."
+    text = "# 1 İÇ. KONAK - GECE\n@ALİ\nKim var orada?\n\n@GÜLSÜM HANIM (DIŞ SES)\n"
+      + "Benim, oğlum.\nKapıyı aç.\n(durur)\nBaban döndü.\n"
+    expect starred_revision(records, text)
+      == ["revision 2: 1 sheet", "replace page 4: 1 star", "Baban döndü."]
+
+    cue = "GÜLSÜM HANIM (DIŞ SES) (CONT'D)"
+    expect tops("blue/sheets.txt") == ["4. {cue}"]
+    expect tops("blue/script.txt") == ["1.", "2. {cue}", "3.", "4. {cue}"]
+  })
+}
+
+test "action that runs on has no cue, and no cue says (CONT'D) twice" with scenarios {
+  with_tool(() => {
+    action = "Ayşe pencereye yürür, perdeyi aralar ve uzun uzun karanlık"
+    records = "=1 0\nH|1 İÇ. KONAK - GECE\nN|ALİ (CONT'D)\nS|Dinle beni.\n"
+      + "=2 0\nS|Yarın gidiyorum.\nA|{action}\n=3 0\nA+ sokağa bakar."
+    text = "# 1 İÇ. KONAK - GECE\n@ALİ (CONT'D)\nDinle beni.\nYarın gidiyorum.\n\n"
+      + "{action} sokağa dalar.\n"
+    expect starred_revision(records, text)
+      == ["revision 1: 1 sheet", "replace page 3: 1 star", "sokağa dalar."]
+    expect tops("blue/sheets.txt") == ["3."]
+    expect tops("blue/script.txt") == ["1.", "2. ALİ (CONT'D)", "3."]
+  })
+}
+
+test "no page goes out because it was first printed without its cue" with scenarios {
+  with_tool(() => {
+    expect starred_revision(pier_records, pier_draft) == ["no page has changed"]
+    expect read_file("blue/sheets.txt") == ""
+    expect tops("blue/script.txt") == ["1.", "2. AYŞE (CONT'D)"]
+  })
+}

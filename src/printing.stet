@@ -1,4 +1,5 @@
 // Pages as plain text for a printer, with a form feed after each.
+import ./cues { Cues }
 import ./script { Page, Piece }
 import ./stars { Stars }
 import ./word_lemmas { blanks_add_no_words, ends_word, words_add_up }
@@ -7,25 +8,30 @@ const page_width = 60
 const form_feed: u8 = 0x0c
 
 // The old reader refuses a page with a form feed in it.
-pub spec fn is_printout(text: [u8], pages: [Page], stars: Stars) -> Bool {
-  not pages.all(has_no_form_feed) or shows(text, pages, stars)
+pub spec fn is_printout(text: [u8], pages: [Page], cues: Cues, stars: Stars) -> Bool {
+  not pages.all(page => has_no_form_feed(page, cues)) or shows(text, pages, cues, stars)
 }
 
-// There's a sheet of paper for each page, in order, with just that page's words and stars.
-spec fn shows(text: [u8], pages: [Page], stars: Stars) -> Bool {
+// There's a sheet of paper for each page, in order, with just that page's cue, words and stars.
+spec fn shows(text: [u8], pages: [Page], cues: Cues, stars: Stars) -> Bool {
   papers = text.parts(form_feed)
   papers.size == pages.size + 1 and papers[pages.size].is_empty() and every at, page in pages {
-    papers[at].word_list() == top_words(page, stars) + words_of(page, page.lines.size, stars)
+    papers[at].word_list() == top_words(page, cues, stars) + words_of(page, page.lines.size, stars)
   }
 }
 
-spec fn top_words(page: Page, stars: Stars) -> List<List<u8>> {
-  header_words(page) + note_words(page, stars)
+spec fn top_words(page: Page, cues: Cues, stars: Stars) -> List<List<u8>> {
+  header_words(page) + cue_words(page, cues) + note_words(page, stars)
 }
 
 spec fn header_words(page: Page) -> List<List<u8>> {
   stamp = if page.revision == 0 { [] } else { "Revision {page.revision} ".word_list() }
   stamp + "{page.label}.".word_list()
+}
+
+spec fn cue_words(page: Page, cues: Cues) -> List<List<u8>> {
+  cue = cues.on(page.label) else return []
+  cue.word_list()
 }
 
 spec fn note_words(page: Page, stars: Stars) -> List<List<u8>> {
@@ -45,19 +51,22 @@ spec fn star_words(is_starred: Bool) -> List<List<u8>> {
   if is_starred { [['*']] } else { [] }
 }
 
-fn has_no_form_feed(page: Page) -> Bool {
+fn has_no_form_feed(page: Page, cues: Cues) -> Bool {
   page.lines.all(line => not line.text.bytes.has(form_feed))
+    and not (cues.on(page.label) is some(cue) and cue.bytes.has(form_feed))
 }
 
-pub fn printed(pages: [Page], stars: Stars = Stars {}) -> Text {
-  claim is_printout(result, pages, stars)
+// `cues` are those of the whole script that these pages come from.
+pub fn printed(pages: [Page], cues: Cues, stars: Stars = Stars {}) -> Text {
+  claim is_printout(result, pages, cues, stars)
 
+  spec is_printable = pages.all(page => has_no_form_feed(page, cues))
   var text = ""
   for at, page in pages {
-    invariant if pages.all(has_no_form_feed) { shows(text, pages[..at], stars) }
+    invariant if is_printable { shows(text, pages[..at], cues, stars) }
 
-    paper = printed_page(page, stars)
-    proof if pages.all(has_no_form_feed) { one_more_paper(text, paper) }
+    paper = printed_page(page, cues, stars)
+    proof if is_printable { one_more_paper(text, paper) }
     text.add("{paper}\x0c")
   }
 
@@ -73,14 +82,14 @@ proof fn one_more_paper(text: [u8], paper: [u8]) {
   claim (text + paper + [form_feed]).parts(form_feed) == before[..before.size - 1] + [paper, []]
 }
 
-fn printed_page(page: Page, stars: Stars) -> Text {
-  claim result.word_list() == top_words(page, stars) + words_of(page, page.lines.size, stars)
-  claim if has_no_form_feed(page) { not result.bytes.has(form_feed) }
+fn printed_page(page: Page, cues: Cues, stars: Stars) -> Text {
+  claim result.word_list() == top_words(page, cues, stars) + words_of(page, page.lines.size, stars)
+  claim if has_no_form_feed(page, cues) { not result.bytes.has(form_feed) }
 
-  var text = top_of(page, stars)
+  var text = top_of(page, cues, stars)
   for at, line in page.lines {
     invariant ends_word(text)
-      and text.word_list() == top_words(page, stars) + words_of(page, at, stars)
+      and text.word_list() == top_words(page, cues, stars) + words_of(page, at, stars)
 
     row = printed_line(line, is_first: at == 0, is_starred: stars.has(page.label, at))
     proof words_add_up(text, row)  // The newline before this row keeps their words apart.
@@ -90,13 +99,15 @@ fn printed_page(page: Page, stars: Stars) -> Text {
   text
 }
 
-fn top_of(page: Page, stars: Stars) -> Text {
-  claim result.word_list() == top_words(page, stars)
-  claim ends_word(result) and not result.bytes.has(form_feed)
+fn top_of(page: Page, cues: Cues, stars: Stars) -> Text {
+  claim result.word_list() == top_words(page, cues, stars)
+  claim ends_word(result)
+  claim if has_no_form_feed(page, cues) { not result.bytes.has(form_feed) }
 
   header = header_of(page)
+  cue = cue_line(page, cues)
   note = note_on(page, stars)
-  header + note
+  header + cue + note
 }
 
 fn header_of(page: Page) -> Text {
@@ -105,13 +116,23 @@ fn header_of(page: Page) -> Text {
 
   stamp = if page.revision == 0 { "" } else { "Revision {page.revision} " }
   number = "{page.label}."
-  header = "{stamp}{number.pad_start(page_width - stamp.size)}\n\n"
+  header = "{stamp}{number.pad_start(page_width - stamp.size)}\n"
 
   spec padding = repeated_byte(' ', page_width - stamp.size - number.char_count())
   prove not number.bytes.has(form_feed)
   proof blanks_add_no_words(padding, number)
   proof words_add_up(stamp, padding + number)
   header
+}
+
+// The line under the page number, which is empty if there's no cue.
+fn cue_line(page: Page, cues: Cues) -> Text {
+  claim result.word_list() == cue_words(page, cues)
+  claim ends_word(result)
+  claim if has_no_form_feed(page, cues) { not result.bytes.has(form_feed) }
+
+  cue = cues.on(page.label) else return "\n"
+  printed_line(Piece { kind: :speaker, text: cue }, is_first: true, is_starred: false)
 }
 
 fn note_on(page: Page, stars: Stars) -> Text {

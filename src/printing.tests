@@ -15,8 +15,8 @@ test "a page has its revision and number at the top, and each kind of line at it
     ],
   }
 
-  expect has_no_form_feed(page)
-  expect printed([page]) == """
+  expect has_no_form_feed(page, Cues.of([page]))
+  expect printed([page], Cues.of([page])) == """
     Revision 3                                              12A.
 
     girer.
@@ -32,7 +32,7 @@ test "a page has its revision and number at the top, and each kind of line at it
 
 test "a blank page says that nothing is missing" {
   page = Page { label: Label { number: 4 }, revision: 1, lines: [] }
-  expect printed([page]).ends_with(" 4.\n\n(PAGE 4 OMITTED)\n\x0c")
+  expect printed([page], Cues.of([page])).ends_with(" 4.\n\n(PAGE 4 OMITTED)\n\x0c")
 }
 
 test "a starred line is padded to 61 characters, however it's indented or spelled" {
@@ -50,7 +50,7 @@ test "a starred line is padded to 61 characters, however it's indented or spelle
   ]
   stars = Stars { held_words: Map.of(starred, line => (line, List<Piece>())) }
   pages = [Page { label, revision: 1, lines }, Page { label: blank, revision: 1, lines: [] }]
-  expect printed(pages, stars) == """
+  expect printed(pages, Cues.of(pages), stars) == """
     Revision 1                                                1.
 
     {"ş".repeat(60)} *
@@ -66,7 +66,27 @@ test "a starred line is padded to 61 characters, however it's indented or spelle
 
 test "each page has its own piece of paper, and no page means no paper" {
   pages = List.filled_by(3, at => Page { label: Label { number: at + 1 }, revision: 0, lines: [] })
-  expect printed(pages) == pages.map(page => printed([page])).join("")
-  expect printed(pages).bytes.count(byte => byte == form_feed) == 3
-  expect printed([]) == ""
+  cues = Cues.of(pages)
+  expect printed(pages, cues) == pages.map(page => printed([page], cues)).join("")
+  expect printed(pages, cues).bytes.count(byte => byte == form_feed) == 3
+  expect printed([], cues) == ""
+}
+
+fn two_page_speech(name: Str) -> List<Page> {
+  (speaker, speech) = (Piece { kind: :speaker, text: name }, Piece { kind: :speech, text: "Gel." })
+  [
+    Page { label: Label { number: 1 }, revision: 0, lines: [speaker, speech] },
+    Page { label: Label { number: 2 }, revision: 1, lines: [speech] },
+  ]
+}
+
+test "a cue takes the place of the empty line, however long it is" {
+  name = each("AYŞE", "Ş".repeat(70))
+  pages = two_page_speech(name)
+  expect printed(pages[1..], Cues.of(pages)) == """
+    Revision 1                                                2.
+                          {name} (CONT'D)
+              Gel.
+    \x0c
+    """
 }
