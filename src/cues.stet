@@ -1,9 +1,39 @@
 // A cue, such as "AYŞE (CONT'D)", says who is still speaking at the top of a page. Cues aren't
 // stored, so they're worked out from the whole script.
+import ./chains { Place }
 import ./labels { Label }
-import ./script { Page, Piece }
+import ./script { Page, Piece, Span }
 
 const continued = "(CONT'D)"
+
+// The whole name over the speech that these lines or words end in. It's empty if they end in none.
+spec fn speaker_after(pieces: [Piece]) -> [u8] {
+  last = pieces.last() else return []
+  earlier = speaker_after(pieces[..pieces.size - 1])
+  match last.kind {
+    :speech | :direction => earlier
+    :speaker => if last.continues { earlier + last.text.bytes } else { last.text.bytes }
+    :heading | :omitted | :action => []
+  }
+}
+
+// The cue of a page that opens with `first`, after all that comes `before` it in the script.
+spec fn cue_between(before: [Piece], first: Piece) -> [u8]? {
+  name = speaker_after(before)
+  if first.kind is not :speech | :direction or name.is_empty() { return none }
+  if name.ends_with("(CONT'D)") { name } else { name + " (CONT'D)".bytes }
+}
+
+// At this place the page would still have the cue that it has, or still have none.
+pub spec fn keeps_cue(place: Place, pages: [Span], old_words: [Piece], new_words: [Piece]) -> Bool {
+  page = pages.get(place.page) else return false
+  cue_at(old_words, page.start) == cue_at(new_words, place.start)
+}
+
+spec fn cue_at(words: [Piece], start: Int) -> [u8]? {
+  first = try words.get(start)
+  cue_between(words[..start], first)
+}
 
 pub type Cues { by_page: Map<Label, Text> }
 
@@ -20,6 +50,34 @@ pub fn Cues.of(pages: [Page]) -> Cues {
   }
 
   Cues { by_page }
+}
+
+// The places where a page's cue wouldn't change. Each page is given as its span of the old words.
+pub fn unchanged_at(
+  places: [Place],
+  pages: [Span],
+  old_words: [Piece],
+  new_words: [Piece],
+) -> List<Place> {
+  claim every place: Place {
+    result.has(place) == (places.has(place) and keeps_cue(place, pages, old_words, new_words))
+  }
+
+  old_cues = cues_at(old_words, places.map(place => pages[place.page].start))
+  new_cues = cues_at(new_words, places.map(place => place.start))
+  places.filter(place => old_cues.get(pages[place.page].start) == new_cues.get(place.start))
+}
+
+// The cue that a page would have if it opened with each of these words.
+fn cues_at(words: [Piece], starts: [Size]) -> Map<Size, Text?> {
+  var found = Map<Size, Text?>(), speaker = "", done: Size = 0
+  for start in starts.sorted() {
+    follow(edit speaker, words[done..start])
+    found[start] = cue_above(words[start], speaker)
+    done = start
+  }
+
+  found
 }
 
 // Keeps track of who is speaking through these lines or words. The name is empty if nobody is.

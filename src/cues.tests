@@ -1,5 +1,7 @@
 import ./draft
+import ./issue { Issue }
 import ./paging { first_pages }
+import ./revising { sheets_for }
 
 fn cues_of(pages: [Page]) -> List<Text> {
   cues = Cues.of(pages)
@@ -38,4 +40,113 @@ test "speech that the old writer left without a name isn't given an earlier spea
   var pages = locked("#1\n@A\ns\nt\nu")
   pages[0].lines[3].kind = each(:action, :heading, :omitted)
   expect cues_of(pages) == ["-", "-"]
+}
+
+// The generated tests below rewrite a dialogue, and have their own way to tell who is speaking.
+
+table Speaker | written: Str {
+  ali         | "ALİ"
+  ali_again   | "ALİ (CONT'D)"
+  ayse        | "AYŞE"
+  wrapped     | "KONAĞIN ESKİ KAHYASI GÜLSÜM HANIM (DIŞ SES)"
+}
+
+// A spoken paragraph of one word, and the name above it if it starts a speech.
+data Spoken { speaker: Speaker?, word: Text }
+
+type Count = Int where 1 <= it <= 12
+
+type Edit =
+  | add(place: u8, Count)
+  | cut(place: u8, Count)
+  | name(place: u8, Speaker?)
+  | rename(from: Speaker, to: Speaker?)
+  | move_to_end(place: u8, Count)
+
+type Night = List<Edit> where it.size <= 4
+
+// Each word that's put in has a new id, and is spelled by what's left over from `vocabulary`.
+type Dialogue { lines: List<Spoken> = [], vocabulary: Size, last_id: Size = 0 }
+
+fn Dialogue.apply(edit self, change: Edit) {
+  match change {
+    :add(place, count) => {
+      at = place % (@lines.size + 1)
+      for more in 0..count {
+        @last_id += 1
+        @lines.insert(at + more, Spoken { speaker: none, word: "söz{@last_id % @vocabulary}" })
+      }
+    }
+    :cut(place, count) => _ = @cut(place, count)
+    :name(place, speaker) => if not @lines.is_empty() {
+      @lines[place % @lines.size].speaker = speaker
+    }
+    :rename(from, to) => for edit line in @lines {
+      if line.speaker == from { line.speaker = to }
+    }
+    :move_to_end(place, count) => {
+      moved = @cut(place, count)
+      @lines.append(moved)
+    }
+  }
+
+  if edit @lines.first() is some(first) { first.speaker = first.speaker else :ayse }
+}
+
+fn Dialogue.cut(edit self, place: u8, count: Count) -> List<Spoken> {
+  start = place % (@lines.size + 1)
+  removed = copy @lines[start..].first_items(count)
+  @lines.remove_range(start, start + removed.size)
+  removed
+}
+
+fn Dialogue.text(self) -> Text {
+  var text = "#1\n"
+  for line in @lines {
+    if line.speaker is some(speaker) { text.add("@{speaker.written}\n") }
+    text.add("{line.word}\n")
+  }
+
+  text
+}
+
+// Each night's issue of a script that was locked as one long speech.
+fn shoot(nights: [Night], vocabulary: Size) -> List<Issue> {
+  var dialogue = Dialogue { vocabulary }, issues = List<Issue>()
+  dialogue.apply(:add(0, 12))
+  var pages = locked(dialogue.text())
+  for edits in nights {
+    for change in edits { dialogue.apply(change) }
+    text = draft.parse(dialogue.text())
+    issued = Issue.checked(pages, text, sheets_for(pages, text, 5))
+    pages = issued.pages
+    issues.push(issued)
+  }
+
+  issues
+}
+
+// Turns back from a line to the name above it, as an actor would.
+fn turning_back(pages: [Page], page: Size, line: Size) -> Text? {
+  if (try pages[page].lines.get(line)).kind is not :speech { return none }
+  above = pages[..page].flat_map(earlier => earlier.lines) + pages[page].lines[..line]
+  name = try above.last_where(piece => piece.opens_block())
+  speaker = try Speaker.all.first_where(other => other.written.starts_with(name.text))
+  "{speaker.written.trim_suffix(" (CONT'D)")} (CONT'D)"
+}
+
+test "the cues in the crew's scripts stay right, whoever the words are given to" (
+  nights: [Night; 5],
+) {
+  issues = shoot(nights, each(1, 3, 10_000))
+  first = issues[0].previous
+  var binder =
+    Map<Label, Text>.of(first, page => (page.label, copy (Cues.of(first).on(page.label) else "-")))
+  for issued in issues {
+    cues = Cues.of(issued.pages)
+    for sheet in issued.sheets { binder[sheet.label] = cues.on(sheet.label) else "-" }
+    for at, page in issued.pages {
+      expect binder.get(page.label) == (turning_back(issued.pages, at, 0) else "-")
+    }
+  }
 }

@@ -1,5 +1,6 @@
 // An issue is what goes out to the crew: some sheets, and the script that they make of the previous
 // one. It can only be made here, by checking the sheets, so whatever proposes them needs no proof.
+import ./cues { Cues }
 import ./keeping_check { keeps_most_pages, repeats_page }
 import ./labels { Label }
 import ./legacy { OldReader }
@@ -21,9 +22,17 @@ pub type Issue {
   claim has_text(paragraphs_of(@pages), @draft)
   claim marks_cut_scenes(paragraphs_of(@pages), paragraphs_of(@previous), @draft)
   claim are_in_place(paragraphs_of(@pages), paragraphs_of(@previous))
-  claim every sheet in @sheets { not repeats_page(sheet, @previous) }
+  claim every sheet in @sheets {
+    not repeats_page(sheet, @previous, Cues.of(@previous), Cues.of(@pages))
+  }
   claim keeps_most_pages(@previous, @pages)
   claim every page in @pages { keeps_names_with_speeches(page.lines) }
+
+  // No page stays in the crew's scripts with a cue that's no longer right.
+  claim every page in @pages {
+    is_replaced(page, @sheets)
+      or Cues.of(@previous).on(page.label) == Cues.of(@pages).on(page.label)
+  }
 
 pub table FailedCheck | message: Str {
   wrong_number        | "a page has the wrong number"
@@ -34,6 +43,7 @@ pub table FailedCheck | message: Str {
   needless_sheet      | "a sheet repeats the page that it replaces"
   unchanged_page      | "a page that hasn't changed would be reissued or renumbered"
   stranded_name       | "a speaker's name is parted from the speech"
+  stale_cue           | "a page would stay with the wrong speaker's cue"
   missed_change       | "the stars miss a change"
   misread             | "the old reader doesn't read the assembled script as it was written"
 }
@@ -63,7 +73,12 @@ pub fn Issue.checked(
   if not marks_cut_scenes(text, issued_text, draft) { fail FailedCheck.wrong_notices }
   if not are_in_place(text, issued_text) { fail FailedCheck.misplaced_notice }
 
-  if sheets.any(sheet => repeats_page(sheet, previous)) { fail FailedCheck.needless_sheet }
+  (old_cues, new_cues) = (Cues.of(previous), Cues.of(pages))
+  if leaves_stale_cue(pages, sheets, old_cues, new_cues) { fail FailedCheck.stale_cue }
+  if sheets.any(sheet => repeats_page(sheet, previous, old_cues, new_cues)) {
+    fail FailedCheck.needless_sheet
+  }
+
   if not keeps_most_pages(previous, pages) { fail FailedCheck.unchanged_page }
   if not pages.all(page => keeps_names_with_speeches(page.lines)) { fail FailedCheck.stranded_name }
 
@@ -149,6 +164,13 @@ fn has_next_revision(sheets: [Page], previous: [Page]) -> Bool {
 // Notices are no part of a draft.
 fn has_text(text: [Paragraph], draft: [Paragraph]) -> Bool {
   text.filter(paragraph => paragraph.kind is not :omitted) == draft
+}
+
+fn leaves_stale_cue(pages: [Page], sheets: [Page], old_cues: Cues, new_cues: Cues) -> Bool {
+  replaced = Set<Label>.of(sheets.map(sheet => sheet.label))
+  pages.any(page => {
+    not replaced.has(page.label) and old_cues.on(page.label) != new_cues.on(page.label)
+  })
 }
 
 // In a draft, only directions come between a name and its first spoken line.

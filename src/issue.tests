@@ -60,6 +60,19 @@ test "a stranded name is refused, with or without a direction" {
   expect checked("#1\na\n@A\n(es)\nx", [opening, speech]) fails :stranded_name
 }
 
+test "a page with the same words has to go out if its cue changes, and mustn't otherwise" {
+  opening = page(1, [(:heading, "1"), (:speaker, "A"), (:speech, "s")])
+  rest = page(2, [(:speech, "t")])
+  previous = [opening, rest].map(locked => Page { ..locked, revision: 0 })
+
+  renamed = page(1, [(:heading, "1"), (:speaker, "B"), (:speech, "s")])
+  expect Issue.checked(previous, draft.parse("#1\n@B\ns\nt"), [renamed, rest]) succeeds
+  expect Issue.checked(previous, draft.parse("#1\n@B\ns\nt"), [renamed]) fails :stale_cue
+
+  edited = page(1, [(:heading, "1"), (:speaker, "A"), (:speech, "x")])
+  expect Issue.checked(previous, draft.parse("#1\n@A\nx\nt"), [edited, rest]) fails :needless_sheet
+}
+
 test "two sheets with one number are refused" {
   sheets = [page(2, [(:action, "x")]), page(2, [(:action, "y")])]
   expect checked("#1\na\nx\ny", sheets) fails :wrong_number

@@ -1,14 +1,15 @@
 // Checks that no page goes out which could have stayed. It sees only the script before and after,
 // and compares words, so it doesn't matter how a page was rewrapped, shifted or renumbered.
 import ./chains { Place, is_chain }
+import ./cues { Cues, keeps_cue }
 import ./labels { Label }
 import ./script { Page, Piece, Span }
 import ./sure_places { is_unmistakable }
 import ./wrapping { words_by_page, words_of_lines }
 
-// Whether a sheet has just the words of the page that it replaces.
-pub fn repeats_page(sheet: Page, previous: [Page]) -> Bool {
-  previous.any(page => {
+// Whether a sheet has just the cue and the words of the page that it replaces.
+pub fn repeats_page(sheet: Page, previous: [Page], old_cues: Cues, new_cues: Cues) -> Bool {
+  old_cues.on(sheet.label) == new_cues.on(sheet.label) and previous.any(page => {
     page.label == sheet.label and words_of_lines(page.lines) == words_of_lines(sheet.lines)
   })
 }
@@ -38,12 +39,15 @@ fn is_most(kept: [Place], pages: [Span], old_words: [Piece], new_words: [Piece])
   // There's no way to have more pages stay, whether beside these or in place of some of them.
   claim every other: List<Place> {
     if result and is_chain(other, other) and every place in other {
-      kept.has(place) or is_unmistakable(place, pages, old_words, new_words)
+      kept.has(place)
+        or (is_unmistakable(place, pages, old_words, new_words)
+          and keeps_cue(place, pages, old_words, new_words))
     } {
       other.size <= kept.size
     }
   }
 
-  places = sure_places.find(pages, old_words, new_words) + kept
+  found = sure_places.find(pages, old_words, new_words)
+  places = cues.unchanged_at(found, pages, old_words, new_words) + kept
   chains.longest(places, _ => 0).size <= kept.size
 }

@@ -41,7 +41,12 @@ test "of pages that change places, the greater number stay" {
   expect keeps_most("x|a|b", each("yb|a|", "y||b|a"))
 }
 
+fn repeats_second_page(before: Str, after: Str) -> Bool {
+  (previous, pages) = (pages_of(before), pages_of(after))
+  repeats_page(pages[1], previous, Cues.of(previous), Cues.of(pages))
+}
+
 test "a sheet that only rewraps its page repeats it, though its words recur" {
-  expect repeats_page(pages_of("x|c,d")[1], pages_of("cd|cd"))
-  expect not repeats_page(pages_of("x|c,e")[1], pages_of("ce|cd"))
+  expect repeats_second_page("cd|cd", "x|c,d")
+  expect not repeats_second_page("ce|cd", "x|c,e")
 }

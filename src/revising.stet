@@ -1,5 +1,7 @@
 // Fits a new draft onto a locked script's pages, and proposes the sheets to issue.
 import ./alignment { Alignment }
+import ./cues { Cues }
+import ./issue { swap_in }
 import ./labels { Label }
 import ./notices
 import ./paging { height, page_height, paginate, strands_name }
@@ -63,7 +65,16 @@ pub fn sheets_for(
 
   sheets.queue(wrap(words[done..]))
   sheets.add_lettered_pages(last, none)
-  sheets.issued
+  with_changed_cues(previous, sheets.issued, sheets.revision)
+}
+
+// Adds the pages that would otherwise stay in the crew's scripts with the wrong speaker's cue.
+fn with_changed_cues(previous: [Page], sheets: [Page], revision: Size) -> List<Page> {
+  pages = swap_in(previous, sheets)
+  (old_cues, new_cues) = (Cues.of(previous), Cues.of(pages))
+  pages
+    .filter(page => page.revision == revision or old_cues.on(page.label) != new_cues.on(page.label))
+    .map(page => Page { ..page, revision })
 }
 
 // The last place from `start` up to `wanted` where a page may end, or else `start`.

@@ -138,6 +138,32 @@ test "nor from the top of its page" {
   expect revised([first, second, "#1 a b #4 y z #3 p q r s"]) == "1A[4,y,z] 4[]"
 }
 
+const long_speech = "#1 @A p q r s t u v w @B x y z"  // 1[1,A,p,q] 2[r,s,t,u,v] 3[w,B,x,y] 4[z]
+
+test "a new speaker reissues each page that the speech runs on to, and no other" {
+  expect revised([long_speech, long_speech.replace("@A", "@C")])
+    == "1[1,C,p,q] 2[r,s,t,u,v] 3[w,B,x,y]"
+}
+
+test "so does a name that's added or removed in front of a page" {
+  expect revised([long_speech, long_speech.replace("@B ", "")]) == "3[w,x,y] 4[z]"
+  expect revised([long_speech, long_speech.replace("z", "@C o z")]) == "3A[C,o] 4[z]"
+}
+
+test "a page stays if the name changes but its cue doesn't" {
+  expect last_sheets(["#1\n@A\ns\nt\nu", "#1\n@A (CONT'D)\ns\nt\nu"]) == "1[1,A (CONT'D),s,t]"
+}
+
+test "an unchanged page doesn't give way to pages that go out for their cues anyway" {
+  before = "#1 @A k l m n o p q r s t u v #2 x y"  // 2[m,n,o,p,q] 3[r,s,t,u,v] 4[2,x,y]
+  expect revised([before, "#2 x y #1 @B k l m n o p q r s t u v"])
+    == "1[] 2[] 3[] 4A[1,B,k,l] 4B[m,n,o,p,q] 4C[r,s,t,u,v]"
+}
+
+test "a page whose words two speakers now say stays with its own" {
+  expect revised(["#1 @A s t u", "#1 @B s t u @A v u"]) == "1[1,B,s,t] 1A[u,A,v]"
+}
+
 // The generated tests below work on the text alone, and know nothing of how pages are matched.
 
 // The text of some lines, with a newline and the kind's code in front of each paragraph.

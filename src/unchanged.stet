@@ -3,12 +3,13 @@
 import ./alignment { Alignment }
 import ./chains { Place }
 import ./concordance { has_page_at }
+import ./cues
 import ./script { Piece, Span }
 import ./sure_places
 
 // For each page, given as its span of the old words, where it is among the new ones. That's none if
-// it has changed, is blank, or has to give way to pages that it has changed places with. The places
-// are in order and don't overlap.
+// its words have changed, it's blank, or it has to give way to pages that it has changed places
+// with. The places are in order and don't overlap.
 pub fn find_pages(
   pages: [Span],
   old_words: [Piece],
@@ -26,10 +27,13 @@ pub fn find_pages(
   }
 
   // The alignment keeps the most paragraphs, which needn't be the most pages. It only settles ties.
-  kept = chains.longest(places, place => {
-    wanted = close[place.page]?.start else alignment.expected(pages[place.page].start)
-    (place.start - wanted).abs()
-  })
+  same_cue = cues.unchanged_at(places, pages, old_words, new_words)
+  staying = chains.longest(same_cue, place => distance(place, pages, close, alignment))
+
+  // A page with a new cue goes out anyway, so it only keeps its words where no other has to give
+  // way.
+  possible = places.filter(place => fits_among(place, staying))
+  kept = chains.longest(possible, place => distance(place, pages, close, alignment))
 
   var found = none_found(pages.size)
   for place in kept {
@@ -37,6 +41,18 @@ pub fn find_pages(
   }
 
   found
+}
+
+// How far a place is from where its page was expected.
+fn distance(place: Place, pages: [Span], close: [Span?], alignment: Alignment) -> Int {
+  wanted = close[place.page]?.start else alignment.expected(pages[place.page].start)
+  (place.start - wanted).abs()
+}
+
+// Whether a place is in this chain, or could be added to it.
+fn fits_among(place: Place, chain: [Place]) -> Bool {
+  next = chain.get(chain.partition_point(other => other.precedes(place))) else return true
+  next == place or place.precedes(next)
 }
 
 fn none_found(page_count: Size) -> List<Span?> {
