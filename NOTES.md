@@ -93,12 +93,12 @@
   that word is missing or on a page that stays, it's the line with the word after, unless its page stays too.
 - A new notice is starred, and so is every blank sheet's "(PAGE 4 OMITTED)", even in a catch-up where
   the page was blank, and is blank again.
-- A cue is starred if the words under it were another speaker's, going by the first that isn't new. If all
-  of that speech's words on the sheet are new, it's starred if it replaces another cue on that page. So a
-  speech that only slides onto another sheet gets its cue without a star.
+- A cue that its page didn't have is starred if the words under it were another speaker's, going by the
+  first that isn't new. If all of that speech's words on the sheet are new, it's starred if it replaces
+  another cue. So a speech that only slides onto another sheet gets its cue without a star.
 - Changing one word of a long speech doesn't star all of it.
 - A catch-up has each page whose revision is later than the latest in the held script, once, in order,
-  with its own revision. That includes a page that was changed back, which has no stars. It counts as a
-  page that stays, so the star for text removed right after it goes to the word after the gap.
+  with its own revision. That includes a page that was changed back, whose lines have no stars. It counts
+  as a page that stays, so the star for text removed right after it goes to the word after the gap.
 - A page that was added and emptied on missed nights is in the catch-up, as "add page 1A (now blank)".
 - A catch-up is refused unless it makes the held script into the current one, revision numbers included.

@@ -37,7 +37,7 @@ spec fn cue_at(words: [Piece], start: Int) -> [u8]? {
 
 pub type Cues { by_page: Map<Label, Text> }
 
-pub fn Cues.on(self, page: Label) -> read Text? { @by_page.get(page) }
+pub fn Cues.on(self, page: Label) -> Str? { @by_page.get(page) }
 
 pub fn Cues.of(pages: [Page]) -> Cues {
   var by_page = Map<Label, Text>(), speaker = ""
@@ -50,6 +50,15 @@ pub fn Cues.of(pages: [Page]) -> Cues {
   }
 
   Cues { by_page }
+}
+
+// The cue that would stand above one of a page's words, if the page were broken there.
+pub fn Cues.at_word(self, page: Label, words: [Piece], at: Size) -> Text? {
+  if words[..=at].all(word => word.is_mid_speech()) { return copy try @on(page) }
+
+  var speaker = ""
+  follow(edit speaker, words[..at])
+  cue_above(words[at], speaker)
 }
 
 // The places where a page's cue wouldn't change. Each page is given as its span of the old words.

@@ -1,6 +1,7 @@
 import ./draft
 import ./issue { Issue }
 import ./paging { first_pages }
+import ./pile { Pile }
 import ./revising { sheets_for }
 
 fn cues_of(pages: [Page]) -> List<Text> {
@@ -144,9 +145,61 @@ test "the cues in the crew's scripts stay right, whoever the words are given to"
     Map<Label, Text>.of(first, page => (page.label, copy (Cues.of(first).on(page.label) else "-")))
   for issued in issues {
     cues = Cues.of(issued.pages)
-    for sheet in issued.sheets { binder[sheet.label] = cues.on(sheet.label) else "-" }
+    for sheet in Pile.of_issue(issued).sheets {
+      binder[sheet.label] = cues.on(sheet.label) else "-"
+    }
+
     for at, page in issued.pages {
       expect binder.get(page.label) == (turning_back(issued.pages, at, 0) else "-")
+    }
+  }
+}
+
+fn who_said(word: Text, pages: [Page]) -> Text? {
+  page = try pages.find_where(other => other.lines.any(line => line.text == word))
+  turning_back(pages, page, try pages[page].lines.find_where(line => line.text == word))
+}
+
+// Whether a word that both scripts have has changed places with another, or with a name.
+fn has_moved(word: Piece, pile: Pile) -> Bool {
+  (held, now) = (pile.held.flat_map(page => page.lines), pile.pages.flat_map(page => page.lines))
+  (some(from), some(to)) = (held.find(word), now.find(word)) else panic("both scripts have it")
+  now[..to].any(line => held[from..].has(line)) or now[to..].any(line => held[..from].has(line))
+}
+
+// It's none where the rules leave a choice: either of two words that changed places may be the new
+// one.
+fn has_new_speaker(pile: Pile, at: Size) -> Bool? {
+  page = pile.pages[at]
+  cue = turning_back(pile.pages, at, 0) else return false
+  var held_cue: Text? = none
+  if pile.held.find_where(other => other.label == page.label) is some(replaced) {
+    held_cue = turning_back(pile.held, replaced, 0)
+  }
+
+  if held_cue == cue { return false }
+  for index, line in page.lines {
+    if line.kind is not :speech { break }
+    before = who_said(line.text, pile.held) else continue
+    if pile.stars.has(page.label, index) and has_moved(line, pile) { return none }
+    return before != cue
+  }
+
+  held_cue is not none
+}
+
+test "where no word repeats, a cue is starred just if its speaker has changed" (
+  nights: [Night; 4],
+) {
+  issues = shoot(nights, 10_000)
+  for night, issued in issues {
+    for missed in issues[..=night] {
+      pile = Pile.of_missed_nights(missed.previous, issued.pages)
+      for at, page in pile.pages {
+        if has_new_speaker(pile, at) is some(expected) {
+          expect pile.stars.on_cues.has(page.label) == expected
+        }
+      }
     }
   }
 }

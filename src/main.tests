@@ -458,3 +458,43 @@ test "no page goes out because it was first printed without its cue" with scenar
     expect tops("blue/script.txt") == ["1.", "2. AYŞE (CONT'D)"]
   })
 }
+
+test "a renamed speaker's next page goes out with a starred cue" with scenarios {
+  with_tool(() => {
+    expect starred_revision(pier_records, pier_draft.replace("AYŞE", "ÇAĞRI")) == [
+      "revision 1: 2 sheets",
+      "replace page 1: 1 star",
+      "replace page 2: 1 star",
+      "ÇAĞRI",
+      "ÇAĞRI (CONT'D)",
+    ]
+
+    _ = run_command("catch-up white.lsp blue/script.lsp -o one")
+    expect read_file("one/sheets.txt") == read_file("blue/sheets.txt")
+
+    // The next night it's changed back.
+    write_file("third", pier_draft)
+    _ = run_command("revise blue/script.lsp third -o pink")
+    expect tops("pink/sheets.txt") == ["1.", "2. AYŞE (CONT'D) *"]
+    _ = run_command("catch-up white.lsp pink/script.lsp -o two")
+    expect tops("two/sheets.txt") == ["1.", "2. AYŞE (CONT'D)"]
+  })
+}
+
+test "the cue is starred too when the words under it change with it" with scenarios {
+  with_tool(() => {
+    records = "=1 0\nH|1\nN|AYŞE\nS|Bekledim.\n=2 0\nS|Son tren kalktı."
+    ending = each("Son vapur kalktı.", "İlk tren kalktı.", "Gelmedin.")
+    expect starred_revision(records, "#1\n@ÇAĞRI\nBekledim.\n{ending}")[2..]
+      == ["replace page 2: 2 stars", "ÇAĞRI", "ÇAĞRI (CONT'D)", ending]
+  })
+}
+
+test "a rename that was issued before there were cues can still be caught up" with scenarios {
+  with_tool(() => {
+    write_file("held", paged(pier_records))
+    write_file("current", paged(pier_records.replace("=1 0", "=1 1").replace("AYŞE", "ÇAĞRI")))
+    expect run_command("catch-up held current -o pack")
+      == CommandResult { stdout: "revision 1: 1 sheet\nreplace page 1: 1 star\n" }
+  })
+}

@@ -1,5 +1,6 @@
 // A pile is the starred sheets that make a script which the crew holds into a later one. It can
 // only be made here, by checking the stars, so what proposes them needs no proof.
+import ./cues { Cues }
 import ./issue { FailedCheck, Issue, is_swap, swap_in }
 import ./labels { Label }
 import ./script { Page, Piece }
@@ -20,7 +21,7 @@ pub type Pile {
     identical(@stars, stars.find(@held, @pages))
   }
   claim if not @held.is_empty() {
-    are_on_sheets(@stars, @sheets) and misses_no_change(@stars, @held, @pages)
+    are_on_sheets(@stars, @sheets, Cues.of(@pages)) and misses_no_change(@stars, @held, @pages)
   }
 
 // A first issue has no stars, since there's nothing to compare it with.
@@ -59,7 +60,7 @@ fn starred(held: [Page], pages: [Page], take sheets: List<Page>) -> Pile {
 
   if held.is_empty() { return Pile { held, pages, sheets, stars: Stars {} } }
   found = stars.find(held, pages)
-  if not (are_on_sheets(found, sheets) and misses_no_change(found, held, pages)) {
+  if not (are_on_sheets(found, sheets, Cues.of(pages)) and misses_no_change(found, held, pages)) {
     fail FailedCheck.missed_change
   }
 
@@ -78,11 +79,11 @@ fn issued_since(held: [Page], pages: [Page]) -> List<Page> {
 }
 
 // A star anywhere else wouldn't be printed.
-fn are_on_sheets(found: Stars, sheets: [Page]) -> Bool {
+fn are_on_sheets(found: Stars, sheets: [Page], cues: Cues) -> Bool {
   line_counts = Map<Label, Size>.of(sheets, sheet => (sheet.label, sheet.line_count()))
   found.held_words.all(
     (line, _) => line_counts.get(line.page) is some(count) and line.index < count
-  )
+  ) and found.on_cues.all(page => line_counts.has(page) and cues.on(page) is not none)
 }
 
 // Changing only the starred lines gives back the held script, word for word. So each stretch

@@ -35,9 +35,18 @@ test "stars that miss a change, a gap or a move are refused" {
 }
 
 test "a star that wouldn't be printed is refused" {
-  expect are_on_sheets(stars_at([(1, "")]), one_page("#1 a"))
-  expect not are_on_sheets(stars_at([(2, "")]), one_page("#1 a"))
-  expect not are_on_sheets(stars_at([(1, "")]), [])
+  pages = one_page("#1 a")
+  expect are_on_sheets(stars_at([(1, "")]), pages, Cues.of(pages))
+  expect not are_on_sheets(stars_at([(2, "")]), pages, Cues.of(pages))
+  expect not are_on_sheets(stars_at([(1, "")]), [], Cues.of(pages))
+}
+
+test "so is one for a cue that isn't there, or whose page stays" {
+  pages = first_pages(draft.parse("#1\n@A\ns\nt\nu"), 5)
+  on_cue = pages.map(page => Stars { on_cues: Set.of([page.label]) })
+  expect are_on_sheets(on_cue[1], pages, Cues.of(pages))
+  expect not are_on_sheets(on_cue[0], pages, Cues.of(pages))
+  expect not are_on_sheets(on_cue[1], pages[..1], Cues.of(pages))
 }
 
 test "a first issue has every page and no star" {

@@ -21,7 +21,7 @@ spec fn shows(text: [u8], pages: [Page], cues: Cues, stars: Stars) -> Bool {
 }
 
 spec fn top_words(page: Page, cues: Cues, stars: Stars) -> List<List<u8>> {
-  header_words(page) + cue_words(page, cues) + note_words(page, stars)
+  header_words(page) + cue_words(page, cues, stars) + note_words(page, stars)
 }
 
 spec fn header_words(page: Page) -> List<List<u8>> {
@@ -29,9 +29,9 @@ spec fn header_words(page: Page) -> List<List<u8>> {
   stamp + "{page.label}.".word_list()
 }
 
-spec fn cue_words(page: Page, cues: Cues) -> List<List<u8>> {
+spec fn cue_words(page: Page, cues: Cues, stars: Stars) -> List<List<u8>> {
   cue = cues.on(page.label) else return []
-  cue.word_list()
+  cue.word_list() + star_words(stars.on_cues.has(page.label))
 }
 
 spec fn note_words(page: Page, stars: Stars) -> List<List<u8>> {
@@ -105,7 +105,7 @@ fn top_of(page: Page, cues: Cues, stars: Stars) -> Text {
   claim if has_no_form_feed(page, cues) { not result.bytes.has(form_feed) }
 
   header = header_of(page)
-  cue = cue_line(page, cues)
+  cue = cue_line(page, cues, stars)
   note = note_on(page, stars)
   header + cue + note
 }
@@ -126,13 +126,17 @@ fn header_of(page: Page) -> Text {
 }
 
 // The line under the page number, which is empty if there's no cue.
-fn cue_line(page: Page, cues: Cues) -> Text {
-  claim result.word_list() == cue_words(page, cues)
+fn cue_line(page: Page, cues: Cues, stars: Stars) -> Text {
+  claim result.word_list() == cue_words(page, cues, stars)
   claim ends_word(result)
   claim if has_no_form_feed(page, cues) { not result.bytes.has(form_feed) }
 
   cue = cues.on(page.label) else return "\n"
-  printed_line(Piece { kind: :speaker, text: cue }, is_first: true, is_starred: false)
+  printed_line(
+    Piece { kind: :speaker, text: cue },
+    is_first: true,
+    is_starred: stars.on_cues.has(page.label),
+  )
 }
 
 fn note_on(page: Page, stars: Stars) -> Text {

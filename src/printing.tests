@@ -90,3 +90,10 @@ test "a cue takes the place of the empty line, however long it is" {
     \x0c
     """
 }
+
+test "a cue's star is in the margin, or a space after a cue that reaches it" {
+  (name, gap) = each(("AYŞE", 26), ("Ş".repeat(29), 1), ("Ş".repeat(70), 1))
+  pages = two_page_speech(name)
+  text = printed(pages[1..], Cues.of(pages), Stars { on_cues: Set.of([pages[1].label]) })
+  expect text.lines()[1] == "{" ".repeat(22)}{name} (CONT'D){" ".repeat(gap)}*"
+}

@@ -1,21 +1,26 @@
 // Proposes which lines to star, by comparing a script with the one that the crew holds.
 import ./changes
+import ./cues { Cues }
 import ./labels { Label }
-import ./script { Page, Piece }
+import ./script { Page, Piece, Span }
 import ./wrapping { words_by_page, words_of_lines }
 
 // A line that a page prints, which for a blank page is the one that says it's omitted.
 pub data Line { page: Label, index: Size }
 
-// Each starred line, and the words that the held script has in its place. The check needs those.
-pub data Stars { held_words: Map<Line, List<Piece>> = Map() }
+pub data Stars {
+  // Each starred line, and the words that the held script has in its place. The check needs those.
+  held_words: Map<Line, List<Piece>> = Map(),
+  on_cues: Set<Label> = Set(),  // the pages whose cue is starred
+}
 
 pub fn Stars.has(self, page: Label, index: Size) -> Bool { @held_words.has(Line { page, index }) }
 
 pub fn Stars.count_on(self, page: Page) -> Size {
-  List
+  on_lines = List
     .filled_by(page.line_count(), index => @has(page.label, index))
     .count(is_starred => is_starred)
+  if @on_cues.has(page.label) { on_lines + 1 } else { on_lines }
 }
 
 // A page that has the words it had is matched with itself, wherever else those words are. So the
@@ -24,6 +29,7 @@ pub fn find(held: [Page], pages: [Page]) -> Stars {
   var positions = Map<Label, Size>()
   for at, page in held { positions[page.label] = at }
 
+  (held_cues, new_cues) = (Cues.of(held), Cues.of(pages))
   var stars = Stars {}, run = List<Page>(), run_start: Size = 0
   for page in pages {
     at = positions.get(page.label) else {
@@ -32,15 +38,21 @@ pub fn find(held: [Page], pages: [Page]) -> Stars {
     }
 
     if not page.lines.is_empty() and has_same_words(page, held[at]) {
-      stars.add_run(held[run_start..at], run)
+      stars.add_run(held[run_start..at], run, held_cues, new_cues)
       run.clear()
       run_start = at + 1
+
+      // Only a sheet can have a star. A rename from before there were cues didn't reissue this
+      // page.
+      if page != held[at] {
+        stars.add_cue(page.label, held_cues.on(page.label), new_cues)
+      }
     } else if page != held[at] {
       run.push(page)
     }
   }
 
-  stars.add_run(held[run_start..], run)
+  stars.add_run(held[run_start..], run, held_cues, new_cues)
   stars
 }
 
@@ -48,13 +60,24 @@ fn has_same_words(first: Page, second: Page) -> Bool {
   first.lines == second.lines or words_of_lines(first.lines) == words_of_lines(second.lines)
 }
 
-fn Stars.add_run(edit self, replaced: [Page], sheets: [Page]) {
-  old_words = words_by_page(replaced).0
+fn Stars.add_run(edit self, replaced: [Page], sheets: [Page], held_cues: Cues, new_cues: Cues) {
+  (old_words, old_spans) = words_by_page(replaced)
   origins = origins_of(words_by_page(sheets).0, old_words)
 
   var old_done: Size = 0, new_done: Size = 0
   for sheet in sheets {
     word_counts = sheet.lines.map(line => words_of_lines([line]).size)
+    if new_cues.on(sheet.label) != held_cues.on(sheet.label) {
+      // The speech may only have slid here, so this asks who said its first word that isn't new.
+      speech_end = sheet.lines.find_where(line => not line.is_mid_speech()) else sheet.lines.size
+      speech = origins[new_done..][..word_counts[..speech_end].sum()]
+      if speech.filter_map(origin => origin).first() is some(origin) {
+        @add_cue(sheet.label, cue_of_word(origin, replaced, old_spans, held_cues), new_cues)
+      } else {
+        @add_cue(sheet.label, held_cues.on(sheet.label), new_cues)
+      }
+    }
+
     for index, count in if sheet.lines.is_empty() { [0] } else { word_counts } {
       start = new_done
       new_done += count
@@ -68,6 +91,19 @@ fn Stars.add_run(edit self, replaced: [Page], sheets: [Page]) {
       }
     }
   }
+}
+
+// Stars a sheet's cue if the held script named someone else.
+fn Stars.add_cue(edit self, sheet: Label, held_cue: Str?, new_cues: Cues) {
+  if held_cue is some(before) and new_cues.on(sheet) is some(cue) and cue != before {
+    @on_cues.add(sheet)
+  }
+}
+
+// `at` counts the words of all these pages, and `spans` says which of them each page has.
+fn cue_of_word(at: Size, pages: [Page], spans: [Span], cues: Cues) -> Text? {
+  index = spans.partition_point(span => span.end <= at)
+  cues.at_word(pages[index].label, words_of_lines(pages[index].lines), at - spans[index].start)
 }
 
 // Where each new word was among the old ones, if it was. A last entry stands for the end of the
