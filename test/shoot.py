@@ -25,7 +25,8 @@ def block():
     if rng.random() < 0.25:
         return [("action", sentence())]
     direction = [("direction", "(alçak sesle)")] * (rng.random() < 0.2)
-    return [("name", rng.choice(NAMES)), *direction, ("speech", sentence())]
+    length = 20 if rng.random() < 0.03 else 1  # Only a speech of over half a page is locked with a break in it.
+    return [("name", rng.choice(NAMES)), *direction, *(("speech", sentence()) for _ in range(length))]
 
 
 def scene():
@@ -51,15 +52,15 @@ def expected_words(scenes):
 
 
 def printed_pages(path):
-    """Maps each page's number to its lines, without their stars."""
+    """Maps each page's number to its lines, without their stars. The first is its cue, or empty."""
     pages = {}
     for page in Path(path).read_bytes().decode().split("\f")[:-1]:
-        header, _, *lines = page.splitlines()
+        header, *lines = page.splitlines()
         if Path(path).name == "sheets.txt":
             lines = [line[:61].rstrip(" ") if line[61:] == "*" else line for line in lines]
         label = header.split()[-1].rstrip(".")
-        assert label not in pages and len(lines) <= 55 and all(len(line) <= 60 for line in lines), label
-        pages[label] = [] if lines == [f"(PAGE {label} OMITTED)"] else lines
+        assert label not in pages and len(lines[1:]) <= 55 and all(len(line) <= 60 for line in lines), label
+        pages[label] = [] if lines == ["", f"(PAGE {label} OMITTED)"] else lines
     return pages
 
 
@@ -84,7 +85,7 @@ def flat(words):
 
 def most_that_can_stay(binder, scenes):
     """Counts the most pages that the new text has in their old order, of those that it has just once."""
-    pages = [flat(words_on(binder[label])) for label in sorted(binder, key=position) if binder[label]]
+    pages = [flat(words_on(binder[label][1:])) for label in sorted(binder, key=position) if binder[label]]
     old, new = "".join(page[:-1] for page in pages) + " ", flat(expected_words(scenes))
     ends = []  # the earliest place where a run of each length can end
     for page in pages:
@@ -103,7 +104,7 @@ def starred_lines(path):
     sheets = (page.splitlines() for page in Path(path).read_bytes().decode().split("\f")[:-1])
     return {
         header.split()[-1].rstrip("."): {at for at, line in enumerate(lines) if line[61:] == "*"}
-        for header, _, *lines in sheets
+        for header, *lines in sheets
     }
 
 
@@ -112,20 +113,32 @@ def check_stars(held, folder, summary):
     stars, sheets = starred_lines(f"{folder}/sheets.txt"), printed_pages(f"{folder}/sheets.txt")
     counts = re.findall(r"^(add|replace) page (\w+).*: (\d+) stars?$", summary, re.MULTILINE)
     assert counts == [("replace" if label in held else "add", label, str(len(stars[label]))) for label in stars]
-    assert all(lines or stars[label] == {0} for label, lines in sheets.items()), "a blank sheet has no star"
+    assert all(lines or stars[label] == {1} for label, lines in sheets.items()), "a blank sheet has no star"
 
     binder, stretches = held | sheets, [[]]
     for label in sorted(binder, key=position):
-        for at, line in enumerate(binder[label] or [""]):
+        for at, line in enumerate(binder[label][1:] or [""], start=1):
             if at in stars.get(label, ()):
                 stretches.append([])
             else:
                 stretches[-1] += words_on([line])
 
-    text, done = flat(word for label in sorted(held, key=position) for word in words_on(held[label])), 0
+    text, done = flat(word for label in sorted(held, key=position) for word in words_on(held[label][1:])), 0
     for stretch in map(flat, stretches):
         assert (start := text.find(stretch, done)) >= 0, "the stars miss a change"
         done = start + len(stretch) - 1
+
+
+def check_cues(pages):
+    """Reads a binder from the front, and knows who is speaking at the top of each page."""
+    name = None
+    for label, lines in pages:
+        kinds = [words_on([line])[0][0] if line else None for line in lines[1:]]
+        if lines:
+            assert lines[0] == (f"{name} (CONT'D)" if kinds[0] in ("speech", "direction") else ""), label
+        for kind, line in zip(kinds, lines[1:]):
+            if kind == "name":
+                name = line
 
 
 def catch_up(held, held_folder, folder):
@@ -162,9 +175,10 @@ def issue(binder, scenes, command, folder):
     binder.update(sheets)
     in_order = sorted(binder.items(), key=lambda page: position(page[0]))
     assert in_order == list(printed_pages(f"{folder}/script.txt").items())
-    assert [word for _, lines in in_order for word in words_on(lines)] == expected_words(scenes)
+    assert [word for _, lines in in_order for word in words_on(lines[1:])] == expected_words(scenes)
+    check_cues(in_order)
     for label, lines in in_order:
-        assert [kind for kind, _ in words_on(lines) if kind != "direction"][-1:] != ["name"], label
+        assert [kind for kind, _ in words_on(lines[1:]) if kind != "direction"][-1:] != ["name"], label
     return sheets
 
 
@@ -201,16 +215,17 @@ def shoot(name, scene_count, nights, rewrites):
 
 
 def rename(name, scene_count):
-    """Renames a character, which changes nearly every page, and stars just the names."""
+    """Renames a character, which changes nearly every page, and stars just the names and their cues."""
     scenes, binder = [(str(number + 1), scene()) for number in range(scene_count)], {}
     issue(binder, scenes, ["lock"], name)
     speeches = [each for _, blocks in scenes for each in blocks if each[0] == ("name", "ALİ")]
     for paragraphs in speeches:
         paragraphs[0] = "name", "VELİ"
 
+    cue_count = sum(lines[0].strip() == "ALİ (CONT'D)" for lines in binder.values())
     sheets = issue(binder, scenes, ["revise", f"{name}/script.lsp"], f"{name}1")
     starred = [sheets[label][at].strip() for label, lines in starred_lines(f"{name}1/sheets.txt").items() for at in lines]
-    assert starred == ["VELİ"] * len(speeches)
+    assert cue_count > 0 and sorted(starred) == ["VELİ"] * len(speeches) + ["VELİ (CONT'D)"] * cue_count
 
 
 def reorder(name, scene_count, drafts):
@@ -224,7 +239,7 @@ def reorder(name, scene_count, drafts):
         assert len(locked.keys() - sheets.keys()) >= most_that_can_stay(locked, moved), "a page could have stayed"
 
 
-shoot("episode", scene_count=80, nights=25, rewrites=12)  # about 130 pages
-shoot("season", scene_count=2400, nights=1, rewrites=1500)  # about 4,000 pages
+shoot("episode", scene_count=80, nights=25, rewrites=12)  # about 160 pages
+shoot("season", scene_count=2000, nights=1, rewrites=1500)  # about 4,000 pages
 reorder("moves", scene_count=12, drafts=40)
-rename("renamed", scene_count=600)  # about 1,000 pages
+rename("renamed", scene_count=500)  # about 1,000 pages
