@@ -24,6 +24,14 @@ spec fn cue_between(before: [Piece], first: Piece) -> [u8]? {
   if name.ends_with("(CONT'D)") { name } else { name + " (CONT'D)".bytes }
 }
 
+spec fn lines_of(pages: [Page]) -> [Piece] { pages.flat_map(page => page.lines) }
+
+// The cue that this page of a script should have. A blank page has none.
+spec fn cue_of_page(pages: [Page], at: Int) -> [u8]? {
+  page = try pages.get(at)
+  cue_between(lines_of(pages[..at]), try page.lines.first())
+}
+
 // At this place the page would still have the cue that it has, or still have none.
 pub spec fn keeps_cue(place: Place, pages: [Span], old_words: [Piece], new_words: [Piece]) -> Bool {
   page = pages.get(place.page) else return false
@@ -40,13 +48,31 @@ pub type Cues { by_page: Map<Label, Text> }
 pub fn Cues.on(self, page: Label) -> Str? { @by_page.get(page) }
 
 pub fn Cues.of(pages: [Page]) -> Cues {
+  // The old reader refuses a script in which two pages have one number.
+  spec is_script = every at in 0..pages.size {
+    every earlier in 0..at { pages[earlier].label != pages[at].label }
+  }
+
+  claim if is_script {
+    every at, page in pages { result.on(page.label)?.bytes == cue_of_page(pages, at) }
+  }
+
   var by_page = Map<Label, Text>(), speaker = ""
-  for page in pages {
+  for done, page in pages {
+    invariant speaker.bytes == speaker_after(lines_of(pages[..done]))
+    invariant if is_script {
+      every at, other in pages {
+        by_page.get(other.label)?.bytes == if at < done { cue_of_page(pages, at) } else { none }
+      }
+    }
+
     if page.lines.first() is some(first) and cue_above(first, speaker) is some(cue) {
       by_page[page.label] = cue
     }
 
     follow(edit speaker, page.lines)
+    prove speaker.bytes == speaker_after(lines_of(pages[..done]) + page.lines)
+    prove lines_of(pages[..done + 1]) == lines_of(pages[..done]) + page.lines
   }
 
   Cues { by_page }
@@ -78,11 +104,19 @@ pub fn unchanged_at(
 }
 
 // The cue that a page would have if it opened with each of these words.
-fn cues_at(words: [Piece], starts: [Size]) -> Map<Size, Text?> {
-  var found = Map<Size, Text?>(), speaker = "", done: Size = 0
-  for start in starts.sorted() {
+fn cues_at(words: [Piece], starts: [Size]) -> Map<Size, Text> {
+  claim every start in starts { result.get(start)?.bytes == cue_at(words, start) }
+
+  var found = Map<Size, Text>(), speaker = "", done: Size = 0
+  in_order = starts.sorted()
+  for at, start in in_order {
+    invariant done <= words.size and speaker.bytes == speaker_after(words[..done])
+    invariant every other: Size {
+      found.get(other)?.bytes == if in_order[..at].has(other) { cue_at(words, other) } else { none }
+    }
+
     follow(edit speaker, words[done..start])
-    found[start] = cue_above(words[start], speaker)
+    if cue_above(words[start], speaker) is some(cue) { found[start] = cue }
     done = start
   }
 
@@ -91,7 +125,19 @@ fn cues_at(words: [Piece], starts: [Size]) -> Map<Size, Text?> {
 
 // Keeps track of who is speaking through these lines or words. The name is empty if nobody is.
 fn follow(edit speaker: Text, pieces: [Piece]) {
-  for piece in pieces {
+  claim every before: List<Piece> {
+    if (old speaker).bytes == speaker_after(before) {
+      speaker.bytes == speaker_after(before + pieces)
+    }
+  }
+
+  for at, piece in pieces {
+    invariant every before: List<Piece> {
+      if (old speaker).bytes == speaker_after(before) {
+        speaker.bytes == speaker_after(before + pieces[..at])
+      }
+    }
+
     if piece.is_mid_speech() { continue }
     if piece.kind is not :speaker or not piece.continues { speaker.clear() }
     if piece.kind is :speaker { speaker.add(piece.text) }
@@ -101,4 +147,19 @@ fn follow(edit speaker: Text, pieces: [Piece]) {
 fn cue_above(first: Piece, speaker: Str) -> Text? {
   if speaker.is_empty() or not first.is_mid_speech() { return none }
   if speaker.ends_with(continued) { copy speaker } else { "{speaker} {continued}" }
+}
+
+// No cue names anyone else: whatever comes before a name, and however long the speech after it is.
+pub proof fn names_its_own_speaker(before: [Piece], name: [Piece], speech: [Piece]) {
+  require not name.is_empty()
+  require every at, line in name { line.kind is :speaker and line.continues == (at > 0) }
+  require every line in speech { line.kind is :speech | :direction }
+  decreases name.size + speech.size
+  claim speaker_after(before + name + speech) == name.flat_map(line => line.text.bytes)
+
+  if not speech.is_empty() {
+    names_its_own_speaker(before, name, speech[..speech.size - 1])
+  } else if name.size > 1 {
+    names_its_own_speaker(before, name[..name.size - 1], [])
+  }
 }

@@ -66,7 +66,7 @@ pub fn printed(pages: [Page], cues: Cues, stars: Stars = Stars {}) -> Text {
     invariant if is_printable { shows(text, pages[..at], cues, stars) }
 
     paper = printed_page(page, cues, stars)
-    proof if is_printable { one_more_paper(text, paper) }
+    proof if is_printable { one_more_page(text, paper, pages[..at + 1], cues, stars) }
     text.add("{paper}\x0c")
   }
 
@@ -80,6 +80,16 @@ proof fn one_more_paper(text: [u8], paper: [u8]) {
 
   spec before = text.parts(form_feed)
   claim (text + paper + [form_feed]).parts(form_feed) == before[..before.size - 1] + [paper, []]
+}
+
+proof fn one_more_page(text: [u8], paper: [u8], pages: [Page], cues: Cues, stars: Stars) {
+  require is_fed(text), not paper.has(form_feed)
+  require pages.last() is some(page)
+    and paper.word_list() == top_words(page, cues, stars) + words_of(page, page.lines.size, stars)
+  require shows(text, pages[..pages.size - 1], cues, stars)
+  claim shows(text + paper + [form_feed], pages, cues, stars)
+
+  one_more_paper(text, paper)
 }
 
 fn printed_page(page: Page, cues: Cues, stars: Stars) -> Text {
