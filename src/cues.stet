@@ -72,7 +72,6 @@ pub fn Cues.of(pages: [Page]) -> Cues {
 
     follow(edit speaker, page.lines)
     prove speaker.bytes == speaker_after(lines_of(pages[..done]) + page.lines)
-    prove lines_of(pages[..done + 1]) == lines_of(pages[..done]) + page.lines
   }
 
   Cues { by_page }
@@ -131,13 +130,7 @@ fn follow(edit speaker: Text, pieces: [Piece]) {
     }
   }
 
-  for at, piece in pieces {
-    invariant every before: List<Piece> {
-      if (old speaker).bytes == speaker_after(before) {
-        speaker.bytes == speaker_after(before + pieces[..at])
-      }
-    }
-
+  for piece in pieces {
     if piece.is_mid_speech() { continue }
     if piece.kind is not :speaker or not piece.continues { speaker.clear() }
     if piece.kind is :speaker { speaker.add(piece.text) }

@@ -131,7 +131,6 @@ fn header_of(page: Page) -> Text {
   spec padding = repeated_byte(' ', page_width - stamp.size - number.char_count())
   prove not number.bytes.has(form_feed)
   proof blanks_add_no_words(padding, number)
-  proof words_add_up(stamp, padding + number)
   header
 }
 
