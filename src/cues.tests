@@ -167,8 +167,7 @@ fn has_moved(word: Piece, pile: Pile) -> Bool {
   now[..to].any(line => held[from..].has(line)) or now[to..].any(line => held[..from].has(line))
 }
 
-// It's none where the rules leave a choice: either of two words that changed places may be the new
-// one.
+// It's none where the rules leave a choice: of two words that changed places, either may be new.
 fn has_new_speaker(pile: Pile, at: Size) -> Bool? {
   page = pile.pages[at]
   cue = turning_back(pile.pages, at, 0) else return false

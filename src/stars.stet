@@ -42,8 +42,7 @@ pub fn find(held: [Page], pages: [Page]) -> Stars {
       run.clear()
       run_start = at + 1
 
-      // Only a sheet can have a star. A rename from before there were cues didn't reissue this
-      // page.
+      // After a rename that was issued before there were cues, this page may have no sheet.
       if page != held[at] {
         stars.add_cue(page.label, held_cues.on(page.label), new_cues)
       }

@@ -30,8 +30,7 @@ pub fn find_pages(
   same_cue = cues.unchanged_at(places, pages, old_words, new_words)
   staying = chains.longest(same_cue, place => distance(place, pages, close, alignment))
 
-  // A page with a new cue goes out anyway, so it only keeps its words where no other has to give
-  // way.
+  // A page with a new cue goes out anyway, so no other page gives way to it.
   possible = places.filter(place => fits_among(place, staying))
   kept = chains.longest(possible, place => distance(place, pages, close, alignment))
 
