@@ -1,0 +1,99 @@
+# Reviews
+
+## 2027-01-09, at 3740c1e
+Tried on the built program:
+- 1,100 generated shoots of 8 nights, with cuts, returns, moves, flashbacks, renames, and long speeches
+  that were split and joined. A separate model read the printed binder, its cues and the catch-ups, and
+  counted the pages that could stay. No draft was refused, and no cue or binder was wrong.
+- 3,000 pages reversed, shuffled, doubled, renumbered, cut and wholly rewritten. Each took under 2 s.
+- Odd spaces, line endings and scene numbers, and scripts from the old writer.
+- A script cut short or piped in, an `--out` that exists or is a link, and four runs into one folder.
+
+No text was lost. The inputs below use these:
+
+```sh
+speech() { echo "@$1"; seq -f "$2 %g." "$3"; }
+nights() {  # locks d0, and revises it with d1, d2 and so on
+  rm -rf o[0-9]; script-pages lock d0 --out o0
+  for n in $(seq "$1"); do script-pages revise o$((n - 1))/script.lsp d$n --out o$n; done
+}
+```
+
+### Bugs
+**1. Moving a scene and editing it on one night reissues and renumbers an unchanged page that has a notice.**
+
+```sh
+one() { echo '# 1 EV'; speech AYŞE Satır 46; }
+three() { echo '# 3 BAHÇE'; speech CAN Söz 46; }
+{ one; printf '# 2 YOL\nBir.\n'; three; printf '# 4 İSKELE\nİki.\n'; } > d0
+{ one; three; } > d1  # Page 1 is scene 1 and "2 OMITTED". Page 2 is scene 3 and "4 OMITTED".
+{ three; one; echo 'Yeni.'; } > d2
+nights 2
+```
+- Right: page 2 stays, and scene 1 goes on 2A. Nothing on page 2 has changed, and page 1 can't stay,
+  since it gains a line. SPEC.md never reissues or renumbers an unchanged page. By NOTES.md, as many pages
+  stay as the new order allows, and notices stay among them.
+- Got: no page stays. Scene 3 goes out on page 1 with all 48 lines starred, and "4 OMITTED" follows scene 1.
+
+It also happens when the edit is a new speaker:
+
+```sh
+one() { echo '# 1 EV'; speech "$1" Satır 217; }
+four() { echo '# 4 İSKELE'; speech CAN Söz 90; }
+{ one AYŞE; printf '# 2 BAHÇE\nBir.\n# 3 YOL\n'; four; } > d0
+{ one AYŞE; printf '# 2 BAHÇE\nBir.\n'; four; } > d1  # Page 5 is scene 2, "3 OMITTED" and the start of 4.
+{ printf '# 2 BAHÇE\nBir.\n'; four; one ALİ; } > d2
+nights 2
+```
+- Right: pages 5 and 6 stay, as they do if there never was a scene 3.
+- Got: page 5 goes out blank. Its text is on page 1, four blank pages before the rest of its speech, and
+  "3 OMITTED" is alone on page 6E, at the end of the script.
+
+**2. A new scene goes on the wrong side of a notice, if their numbers differ after a `/` or `.`.**
+
+```sh
+printf '# 1 EV\n# 2/9 YOL\n' > d0
+printf '# 1 EV\n' > d1
+printf '# 1 EV\n# 2/10 BAHÇE\n' > d2
+nights 2
+```
+- Right: "2/9 OMITTED" and then scene 2/10, so page 1 stays and 1A is added. That's what 2/8 and 2/9 get.
+  NOTES.md has such numbers, and puts new scenes on either side of a notice by their numbers.
+- Got: page 1 is reissued, with scene 2/10 in front of "2/9 OMITTED".
+- So does 2.10 go in front of "2.9 OMITTED", and 1.9A after "1.10 OMITTED". Turkish letters are out of order
+  too: 12D goes in front of "12Ç OMITTED".
+
+**3. A page from the old writer is reissued for a no-break space at the end of a paragraph.**
+- Input: the old writer's script of `[("H", "1 EV"), ("A", "Kapı açılır.\u00a0")]`, revised with a draft of
+  that very text, no-break space included.
+- Right: "no page has changed". The text is the same, and by NOTES.md such a space is no part of it.
+- Got: page 1 goes out, looking the same but for a star on "Kapı açılır."
+
+**4. The star for removed text skips a sheet that goes out just for its cue.** This one is slight.
+
+```sh
+{ echo '# 1 EV'; speech AYŞE Satır 107; printf '\nKapı çalar.\nSon.\n'; } > d0
+{ echo '# 1 EV'; speech ALİ Satır 107; printf '\nSon.\n'; } > d1
+nights 1
+```
+- Right: a star on "Satır 107.", which ends sheet 2. By NOTES.md it's the line before the gap, unless that
+  line's page stays, and page 2 goes out.
+- Got: the star is on "Son.", on sheet 3.
+
+### For the owner to decide
+Each of these was seen. README.md or NOTES.md allows it, or doesn't rule it out.
+- **A catch-up can leave the wrong speaker's cue, with no warning.** Lock a 60-line speech of AYŞE's. A
+  revision 1 that's discarded gives it to ALİ, the real one gives it to VELİ, and revision 2 edits the
+  heading. Someone who holds the discarded one gets only page 1, and their page 2 still says
+  "ALİ (CONT'D)". The ticket says that a cue always names its speech's speaker.
+- **A sheet can print the same as the page that it replaces.** Doubling a space where a paragraph runs on
+  to page 2 reissues page 2, with a star and no change that anyone can see.
+- **A word processor's apostrophe doubles the cue.** `@AYŞE (CONT’D)` gets "AYŞE (CONT’D) (CONT'D)".
+- **A cut scene can leave no notice,** if the old writer's script has its number twice. With scenes 12, 13,
+  12-EK and 14, cutting 12-EK gives one star, and no notice or line in the summary.
+- **A notice can name the wrong scene.** Cutting "# 12 A İÇ. EV", or "# 12–A" with an en dash, says that
+  scene 12 is cut.
+- **A spoken line such as "#2 olduk." becomes scene 2** with no warning, if no scene has that number.
+  Removing the line later leaves "2 OMITTED".
+- **A scene that's rewritten much shorter is spread thinly.** Five pages rewritten as five one-line
+  speeches go out as five sheets with one speech on each.
