@@ -97,3 +97,5 @@ Each of these was seen. README.md or NOTES.md allows it, or doesn't rule it out.
   Removing the line later leaves "2 OMITTED".
 - **A scene that's rewritten much shorter is spread thinly.** Five pages rewritten as five one-line
   speeches go out as five sheets with one speech on each.
+- **A page that its own scene has twice can go out again unchanged,** even if it's far more than a stock
+  reply. In 8 of the 500 shoots that had repeated text, one more page could have stayed on one night.
