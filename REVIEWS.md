@@ -1,5 +1,70 @@
 # Reviews
 
+## 2027-01-09, at ba99e3a
+A second look, where the review below didn't go. Its four bugs are still open, and aren't repeated here.
+Tried on the built program:
+- 600 generated shoots of 20 nights, with edits of single words, down to scripts that were mostly lettered
+  and blank pages. A third had just a few words, some wider than their column. For the rest, a model looked
+  at where overflow, headings and each page's own text went. No draft or catch-up was refused.
+- 1,500 scripts from the old writer, with titles, repeated and missing scene numbers, and notices in other
+  words. Each was revised for four nights and caught up. None was refused, and the last draft given again
+  issued nothing.
+- Renaming every speaker, or changing every paragraph, while a fifth of the scenes were cut or added. For
+  11,000 pages that took up to 12 s and 630 MB.
+- Runs that were killed while saving, and tried again. None left half an issue in its folder. Odd file
+  names, drafts in other encodings, and stray Python modules and settings did no harm either.
+
+No text was lost. The inputs use `speech` and `nights`, from the review below.
+
+### Bugs
+**1. One word that turns up in another scene can blank and renumber nearly the whole script.**
+
+```sh
+one() { echo '# 1 EV'; speech AYŞE Satır 49; echo "$1"; }
+rest() { for n in $(seq 2 100); do echo "# $n YOL"; speech "$1" "Söz $n" 50; done; echo "$2"; }
+{ one Gel; rest ALİ Git.; } > d0
+{ one 'Gel artık.'; rest ALİ Git.; } > d1  # Page 1A is the one word "artık."
+{ one Gel; rest VELİ 'Git artık.'; } > d2  # AYŞE loses it, ALİ is renamed, and page 100 gains the word.
+nights 2
+```
+- Right: 100 sheets. Page 1A goes out blank, and pages 2 to 100 each keep their scene, with the name starred.
+  That's what happens if the last line is "Git hadi." No scene has moved, and by NOTES.md text stays on its
+  page where it fits. SPEC.md's purpose is that the crew's page numbers stay valid.
+- Got: 199 sheets, with exit code 0. Pages 2 to 100 go out blank. Their scenes are on new pages 1aA to
+  1aZZZU, with every line starred. Page 1A has the last word of scene 100, and goes out too, for its new cue.
+  So this keeps no page that the right answer reissues.
+- It takes a short page whose words come up again, and a change on each page between, as a rename makes. In
+  53 generated scripts of 28 to 47 pages, such a night blanked 16 to 34 pages each time. With another word in
+  the later scene, it blanked one.
+
+**2. Overflow gets a lettered page, though the next page goes out with room for it.** This one is slight.
+
+```sh
+{ echo '# 1 EV'; speech AYŞE Satır 52; speech ALİ Söz 30; speech CAN Laf 20; } > d0
+{ echo '# 1 EV'; speech AYŞE Dize 53; speech ALİ Söz 30; speech CAN Cevap 23; } > d1
+nights 1
+```
+- Right: sheets 1, 2 and 2A, with "Dize 53." at the top of page 2. By NOTES.md, overflow goes on the next
+  page if that has changed too and has room.
+- Got: a fourth sheet, 1A, with just that line. Page 2 goes out with 24 of its 55 lines unused.
+
+### For the owner to decide
+Each of these was seen. README.md or NOTES.md allows it, or doesn't rule it out.
+- **Is one short page worth any number of renumbered ones?** Bug 1 also happens where the short page does
+  stay, and then SPEC.md's rule on unchanged pages asks for it. Page 1A is just AYŞE's "Evet.", and ALİ says
+  "Evet." on page 6. Swapping the two names throughout leaves 1A as the end of scene 6, blanks pages 2 to 6,
+  and puts their scenes on 1aA to 1aE with every line starred.
+- **A heading can be split over two pages.** If a page ends with "2 DIŞ. İSKELE", and the next draft makes
+  that "2 DIŞ. İSKELE - GECE", the page stays with the old heading, however much room it has. Page 1A opens
+  with "- GECE".
+- **A direction with a full stop after it counts as speech.** So "AYŞE" and "(gülerek)." can end a page, with
+  her first spoken word on the next. SPEC.md never strands a name.
+- **An old writer's notice for several scenes outlasts their return.** With "12-14 OMITTED", bringing back
+  scene 13 prints it right under that notice, which stays.
+- **Joining two scenes puts the notice pages away from where the scene began.** Removing the heading of a
+  scene that runs from page 1 to page 4 also reissues page 4, just to add "2 OMITTED" after the scene's text,
+  all of which is still there. The summary says that scene 2 is cut.
+
 ## 2027-01-09, at 3740c1e
 Tried on the built program:
 - 1,100 generated shoots of 8 nights, with cuts, returns, moves, flashbacks, renames, and long speeches
