@@ -498,3 +498,35 @@ test "a rename that was issued before there were cues can still be caught up" wi
       == CommandResult { stdout: "revision 1: 1 sheet\nreplace page 1: 1 star\n" }
   })
 }
+
+// Each page's number, and the lines under it that aren't empty, without their stars.
+fn contents(path: Str) -> List<Text> {
+  text = read_file(path) else panic("the file was saved")
+  text.split('\x0c').filter_map(page => {
+    [header, ..] = page.lines() else return none
+    lines = page.lines()[1..].map(line => copy line.trim_suffix("*").trim())
+    "{try header.words().last()} {lines.filter(line => not line.is_empty()).join(" | ")}"
+  })
+}
+
+test "a new scene goes beside a notice by every part of its number" with scenarios {
+  with_tool(() => {
+    records = "=1 1\nH|1.9 EV\nA|Kapı açılır.\nO|1.10 OMITTED\n"
+      + "=2 1\nH|2/8 YOL\nA|Araba durur.\nO|2/9 OMITTED\n"
+      + "=3 1\nH|12C BAHÇE\nA|Kedi kaçar.\nO|12Ç OMITTED"
+    text = "# 1.9 EV\nKapı açılır.\n# 1.9A MUTFAK\nÇay demlenir.\n# 2/8 YOL\nAraba durur.\n"
+      + "# 2/10 OKUL\nZil çalar.\n# 12C BAHÇE\nKedi kaçar.\n# 12D İSKELE\nVapur kalkar.\n"
+    expect starred_revision(records, text)[..4] == [
+      "revision 2: 3 sheets",
+      "replace page 1: 2 stars",
+      "add page 2A: 2 stars",
+      "add page 3A: 2 stars",
+    ]
+
+    expect contents("blue/sheets.txt") == [
+      "1. 1.9 EV | Kapı açılır. | 1.9A MUTFAK | Çay demlenir. | 1.10 OMITTED",
+      "2A. 2/10 OKUL | Zil çalar.",
+      "3A. 12D İSKELE | Vapur kalkar.",
+    ]
+  })
+}
