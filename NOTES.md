@@ -59,6 +59,11 @@
 - New scenes go on either side of a notice by their numbers, even if that reissues the notice's page.
 - A scene's number is the digits and letters that its heading begins with. After a `.`, `/` or `-` it
   only goes on with a digit or a single letter. So 12/A and 12.3 are numbers, and "12.İÇ. EV" is scene 12.
+- Scene numbers are compared from the left, ignoring case and the `.`, `/` or `-` between parts. Runs of
+  digits go by value, and before letters. Letters go by the Turkish alphabet, with Q, W and X as in English,
+  and any others after Z. A number comes before those that extend it. Of two that tie, the one that begins
+  with fewer digits is first, and then their characters' codes decide: 7 before 07, and 12/A, 12A, 12a.
+  Scenes that were issued out of order stay where they are.
 - Numbers like 12-EK aren't supported. That's scene 12, so a draft that has both is refused. 12EK works.
 - Titles and unnumbered headings aren't supported. If a script from the old writer has them, its first
   revision drops the title, and leaves a notice such as "İÇ. OMITTED" for each such heading.

@@ -72,10 +72,36 @@ pub fn scene_numbers(text: [Paragraph]) -> List<Text> {
   text.filter_map(paragraph => copy try paragraph.scene_number())
 }
 
-// Scene 9 comes before 10, and 10 before 10A.
+const digits = ascii_set("0123456789")
+const alphabet = "ABCÇDEFGĞHIİJKLMNOÖPQRSŞTUÜVWXYZ"
+
+// Scene 9 comes before 10, 10 before 10A, and 2/9 before 2/10. The spelling only settles ties.
 pub fn comes_before(first: Str, second: Str) -> Bool {
-  digits = ascii_set("0123456789")
-  (first.skip(0, digits), first) < (second.skip(0, digits), second)
+  (parts_of(first), first.skip(0, digits), first)
+    < (parts_of(second), second.skip(0, digits), second)
+}
+
+// A run of digits, or one letter. A run may be too long for an Int, so it goes by how many digits
+// it has after its leading zeros, and then by those digits.
+data NumberPart { is_letter: Bool, rank: Int, text: Text }
+
+NumberPart is Ordered
+
+fn parts_of(number: Str) -> List<NumberPart> {
+  var parts = List<NumberPart>()
+  for (at, char) in unicode.char_indices(number) {
+    if char.is_digit() {
+      if number.get(at - 1) is some('0'..='9') { continue }
+      value = number[number.skip(at, "0")..number.skip(at, digits)]
+      parts.push(NumberPart { is_letter: false, rank: value.size, text: value })
+    } else if char is not '.' | '/' | '-' {
+      capital = if char == 'i' { "İ" } else { "{unicode.upper_char(char)}" }
+      rank = alphabet.find_bytes(capital) else alphabet.size
+      parts.push(NumberPart { is_letter: true, rank, text: capital })
+    }
+  }
+
+  parts
 }
 
 // The text that these pages have, with each wrapped paragraph joined up again. The checks
