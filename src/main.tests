@@ -490,12 +490,46 @@ test "the cue is starred too when the words under it change with it" with scenar
   })
 }
 
-test "a rename that was issued before there were cues can still be caught up" with scenarios {
+// A speech that runs on to page 2, given the revision of each page.
+fn run_on(heading: Str, name: Str, first: Int, second: Int) -> Text {
+  paged(
+    "=1 {first}\nH|{heading}\nN|{name}\nS|Seni dün akşam iskelede bekledim\n"
+      + "=2 {second}\nS+ ama son vapur da kalktı."
+  )
+}
+
+test "a catch-up mends the cue that a discarded revision left" with scenarios {
   with_tool(() => {
-    write_file("held", paged(pier_records))
-    write_file("current", paged(pier_records.replace("=1 0", "=1 1").replace("AYŞE", "ÇAĞRI")))
-    expect run_command("catch-up held current -o pack")
-      == CommandResult { stdout: "revision 1: 1 sheet\nreplace page 1: 1 star\n" }
+    write_file("held", run_on("1 EV", "ALİ", 1, 1))
+    write_file("current", run_on("1 EV - GECE", "VELİ", 2, 1))
+    expect run_command("catch-up held current -o pack") == CommandResult {
+      stdout: "revision 2: 2 sheets\nreplace page 1: 2 stars\nreplace page 2: 1 star\n",
+    }
+
+    expect tops("pack/sheets.txt") == ["1.", "2. VELİ (CONT'D) *"]
+    expect read_file("pack/sheets.txt") is some(text) and text.contains("\x0cRevision 1 ")
+  })
+}
+
+test "a rename that was issued before there were cues is caught up with its cue" with scenarios {
+  with_tool(() => {
+    write_file("held", run_on("1 EV", "AYŞE", 0, 0))
+    write_file("current", run_on("1 EV", "VELİ", 1, 0))
+    expect run_command("catch-up held current -o pack") == CommandResult {
+      stdout: "revision 1: 2 sheets\nreplace page 1: 1 star\nreplace page 2: 1 star\n",
+    }
+
+    expect tops("pack/sheets.txt") == ["1.", "2. VELİ (CONT'D) *"]
+    expect read_file("pack/sheets.txt") is some(text) and text.count("Revision") == 1
+  })
+}
+
+test "a page whose cue differs doesn't let a catch-up go back to an earlier issue" with scenarios {
+  with_tool(() => {
+    write_file("white", paged("=1 0\nH|1\nN|AYŞE\nS|Gel.\n=2 0\nS|Git."))
+    write_file("blue", paged("=1 0\nH|1\nN|AYŞE\nS|Gel.\n=2 1\nN|ALİ\nS|Git."))
+    expect run_command("catch-up blue white -o pack")
+      == refusal(1, "blue isn't an earlier issue of white")
   })
 }
 
