@@ -202,3 +202,32 @@ test "where no word repeats, a cue is starred just if its speaker has changed" (
     }
   }
 }
+
+fn cue_by_turning_back(pages: [Page], label: Label) -> Text? {
+  turning_back(pages, try pages.find_where(page => page.label == label), 0)
+}
+
+// The last night changes the heading, so that page 1 goes out again after the discarded revision.
+test "a catch-up leaves every cue right, even for someone who held a discarded revision" (
+  shared: Night,
+  discarded: (Speaker, Speaker),
+  later: Night,
+) {
+  held = shoot([shared, [:name(0, discarded.0)]], 10_000)[1].pages
+  real = shoot([shared, [:name(0, discarded.1)], later], 10_000)[2]
+  text = draft.parse("#1 GECE") + real.draft[1..]
+  current = Issue.checked(real.pages, text, sheets_for(real.pages, text, 5)).pages
+
+  pile = Pile.of_missed_nights(held, current) catch _ { return }
+  latest = held.map(page => page.revision).max() else 0
+  expect pile.sheets == current.filter(page => {
+    page.revision > latest
+      or cue_by_turning_back(held, page.label) != cue_by_turning_back(current, page.label)
+  })
+
+  for at, page in current {
+    if has_new_speaker(pile, at) is some(expected) {
+      expect pile.stars.on_cues.has(page.label) == expected
+    }
+  }
+}

@@ -15,6 +15,12 @@ pub type Pile {
 }
   claim @sheets == issued_since(@held, @pages)
   claim is_swap(@held, @sheets, @pages)
+
+  // No page stays in the held script with a cue that the later one doesn't give it.
+  claim every page in @pages {
+    @sheets.has(page) or Cues.of(@held).on(page.label) == Cues.of(@pages).on(page.label)
+  }
+
   claim if @held.is_empty() {
     @stars == Stars {}
   } else {
