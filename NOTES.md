@@ -6,10 +6,6 @@
   against rules 1 and 11. So for rule 2, a cue is part of its page's contents.
 - **Is a cue ever starred?** Yes, when the speaker has changed, and the summary counts that star. The exact
   rule is under "Stars and catch-ups".
-- **Should a catch-up add a page whose cue has changed, but whose lines and revision haven't?** It doesn't.
-  That comes of a rename that was issued before there were cues, and then the held page has no cue to be
-  wrong. But the files look the same if someone holds a discarded revision that issued that very page
-  under another speaker, and they'd keep its cue.
 
 ## Rules that must always hold
 1. Swapping the issued sheets into the previous script gives exactly the new text.
@@ -23,7 +19,7 @@
 8. Reading only the starred lines misses no change. With the sheets swapped in, each unbroken stretch of
    unstarred lines, including pages that stay, was in the held script word for word, and the stretches
    come in the same order. Cues are no part of those stretches.
-9. Stars aside, swapping a catch-up into the held script gives exactly the current one.
+9. Stars aside, swapping a catch-up into the held script gives exactly the current one, cues included.
 10. A catch-up for one night gives the same sheets.txt and summary as that night's `revise`.
 11. A printed page has a cue exactly when it opens in mid-speech, and the cue names that speech's speaker.
 
@@ -105,5 +101,8 @@
 - A catch-up has each page whose revision is later than the latest in the held script, once, in order,
   with its own revision. That includes a page that was changed back, whose lines have no stars. It counts
   as a page that stays, so the star for text removed right after it goes to the word after the gap.
+- A catch-up also has each page whose cue differs between the two scripts, with its own revision, and starred
+  and counted as usual. That comes of a discarded revision, or a rename that was issued before there were cues.
 - A page that was added and emptied on missed nights is in the catch-up, as "add page 1A (now blank)".
-- A catch-up is refused unless it makes the held script into the current one, revision numbers included.
+- A catch-up is refused unless the pages with later revisions make the held script's lines and revision
+  numbers into the current one's. A page that's only there for its cue doesn't count toward that.

@@ -13,7 +13,7 @@ pub type Pile {
   pub readonly sheets: List<Page>,
   pub readonly stars: Stars,
 }
-  claim @sheets == issued_since(@held, @pages)
+  claim @sheets == owed_sheets(@held, @pages)
   claim is_swap(@held, @sheets, @pages)
 
   // No page stays in the held script with a cue that the later one doesn't give it.
@@ -40,7 +40,7 @@ pub fn Pile.of_issue(issued: Issue) -> Pile {
     every page: Page { result.sheets.has(page) == issued.sheets.has(page) }
   }
 
-  starred(issued.previous, issued.pages, issued_since(issued.previous, issued.pages))
+  starred(issued.previous, issued.pages, owed_sheets(issued.previous, issued.pages))
 }
 
 // The sheets that were issued since `held` wouldn't make it into the current script.
@@ -49,9 +49,10 @@ pub data NotAnEarlierIssue {}
 pub fn Pile.of_missed_nights(held: [Page], current: [Page]) -> Pile {
   claim if succeeds { result.held == held and result.pages == current }
 
-  sheets = issued_since(held, current)
-  if swap_in(held, sheets) != current { fail NotAnEarlierIssue {} }
-  starred(held, current, sheets)
+  // This leaves out the pages that are only owed for their cues, or one could undo a later
+  // revision.
+  if swap_in(held, issued_since(held, current)) != current { fail NotAnEarlierIssue {} }
+  starred(held, current, owed_sheets(held, current))
 }
 
 // A pile depends only on its two scripts, so a catch-up for one night is that night's pile.
@@ -61,7 +62,7 @@ pub proof fn scripts_decide_the_pile(first: Pile, second: Pile) {
 }
 
 fn starred(held: [Page], pages: [Page], take sheets: List<Page>) -> Pile {
-  proved require sheets == issued_since(held, pages), is_swap(held, sheets, pages)
+  proved require sheets == owed_sheets(held, pages), is_swap(held, sheets, pages)
   claim if succeeds { result.held == held and result.pages == pages }
 
   if held.is_empty() { return Pile { held, pages, sheets, stars: Stars {} } }
@@ -71,6 +72,21 @@ fn starred(held: [Page], pages: [Page], take sheets: List<Page>) -> Pile {
   }
 
   Pile { held, pages, sheets, stars: found }
+}
+
+// The pages that were issued since the held script, and those that have another cue in it.
+fn owed_sheets(held: [Page], pages: [Page]) -> List<Page> {
+  claim every page: Page {
+    result.has(page)
+      == (issued_since(held, pages).has(page)
+        or (pages.has(page) and Cues.of(held).on(page.label) != Cues.of(pages).on(page.label)))
+  }
+
+  (held_cues, cues) = (Cues.of(held), Cues.of(pages))
+  latest = held.max_by(page => page.revision) else return copy pages
+  pages.filter(page => {
+    page.revision > latest.revision or held_cues.on(page.label) != cues.on(page.label)
+  })
 }
 
 // The pages whose revision is later than any in the held script.

@@ -41,11 +41,7 @@ pub fn find(held: [Page], pages: [Page]) -> Stars {
       stars.add_run(held[run_start..at], run, held_cues, new_cues)
       run.clear()
       run_start = at + 1
-
-      // After a rename that was issued before there were cues, this page may have no sheet.
-      if page != held[at] {
-        stars.add_cue(page.label, held_cues.on(page.label), new_cues)
-      }
+      stars.add_cue(page.label, held_cues.on(page.label), new_cues)
     } else if page != held[at] {
       run.push(page)
     }
