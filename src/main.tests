@@ -564,3 +564,26 @@ test "a new scene goes beside a notice by every part of its number" with scenari
     ]
   })
 }
+
+test "a no-break space that ends an issued paragraph doesn't reissue its page" with scenarios {
+  with_tool(() => {
+    records = "=1 0\nH|1 EV\nA|Kapı açılır.\u{a0}"
+    expect starred_revision(records, "# 1 EV\nKapı açılır.\u{a0}\n") == ["no page has changed"]
+    expect read_file("blue/sheets.txt") == ""
+    expect read_file("blue/script.lsp") == read_file("white.lsp")
+  })
+}
+
+test "nor is it starred when its page goes out, in a revision or a catch-up" with scenarios {
+  with_tool(() => {
+    second = "=2 0\nH|2 BAHÇE\nA|\u{200b}Kedi kaçar."
+    records = "=1 0\nH|1 EV\nA|Kapı açılır.\u{a0}\nA|Lamba yanar.\n{second}"
+    expect starred_revision(records, "# 1 EV\nKapı açılır.\nLamba söner.\n# 2 BAHÇE\nKedi kaçar.\n")
+      == ["revision 1: 1 sheet", "replace page 1: 1 star", "Lamba söner."]
+    expect read_file("blue/script.lsp")
+      == paged("=1 1\nH|1 EV\nA|Kapı açılır.\nA|Lamba söner.\n{second}")
+
+    expect run_command("catch-up white.lsp blue/script.lsp -o pack").exit_code == 0
+    expect read_file("pack/sheets.txt") == read_file("blue/sheets.txt")
+  })
+}
