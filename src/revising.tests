@@ -1,6 +1,8 @@
 import ./draft
 import ./issue { Issue }
+import ./paged_file
 import ./paging { first_pages }
+import ./pile { Pile }
 import ./samples { Block }
 
 // Locks the first draft on pages of five lines, which hold three paragraphs, and issues each of the
@@ -502,4 +504,62 @@ test "however the speeches repeat and the scenes move, a good draft isn't refuse
     pages = Issue.checked(pages, text, sheets_for(pages, text, max_height)).pages
     expect sheets_for(pages, text, max_height).is_empty()
   }
+}
+
+const unseen: List<Text> = [
+  "",
+  "",
+  "\u{a0}",
+  "\u{200b}",
+  "\u{feff}",
+  "\u{ad}",
+  "\u{a0} \u{2060}",
+  "\u{a0} ".repeat(12) + "\u{a0}",
+]
+
+// What a paragraph has in front of it and after it, and whether one with nothing else comes next.
+type Padding { before: u8, after: u8, has_empty_line: Bool }
+type Paddings = List<Padding> where 1 <= it.size <= 8
+
+// A padded name and direction need this much room to share a page with their speech.
+type PaddedHeight = Int where 12 <= it <= 20
+
+// The old writer keeps what a draft ignores.
+fn padded(text: [Paragraph], paddings: [Padding]) -> List<Paragraph> {
+  var paragraphs = List<Paragraph>()
+  for at, paragraph in text {
+    padding = paddings[at % paddings.size]
+    (before, after) = (unseen[padding.before % unseen.size], unseen[padding.after % unseen.size])
+    paragraphs.push(Paragraph { ..paragraph, text: "{before}{paragraph.text}{after}" })
+    if padding.has_empty_line and paragraph.kind is :speech | :action {
+      paragraphs.push(Paragraph { kind: :action, text: "\u{a0}" })
+    }
+  }
+
+  paragraphs
+}
+
+test "what can't be seen at the ends of an issued paragraph never sends out a page or a star" (
+  opening: Opening,
+  paddings: Paddings,
+  edits: Night,
+  max_height: PaddedHeight,
+) {
+  var blocks = [Block.heading.paragraphs(1)]
+    + List.filled_by(opening.size, at => opening[at].paragraphs(at + 2))
+  text = blocks.flat_map(block => block)
+  pages = first_pages(padded(text, paddings), max_height)
+  expect sheets_for(pages, text, max_height).is_empty()
+  expect Issue.checked(pages, text, []).file == paged_file.encode(pages)
+
+  // A word that's added to the first heading is the one change, wherever it pushes the rest.
+  var longer = copy text
+  longer[0].text.add(" SONRA")
+  issued = Issue.checked(pages, longer, sheets_for(pages, longer, max_height))
+  expect issued.sheets.size == 1 and Pile.of_issue(issued).stars.count_on(issued.sheets[0]) == 1
+
+  // Whatever is put next to such a page, the draft isn't refused.
+  for at, change in edits { apply(change, edit blocks, 100 + at) }
+  edited = blocks.flat_map(block => block)
+  _ = Pile.of_issue(Issue.checked(pages, edited, sheets_for(pages, edited, max_height)))
 }
