@@ -67,6 +67,11 @@
   and uses up no revision number.
 - Spaces and invisible characters at the ends of a draft's lines, its line endings, and whether a
   letter such as ş is stored as one character or two, aren't part of its text. Those inside a line are.
+- Spaces and invisible characters at the ends of an issued paragraph aren't part of its text either, and a
+  paragraph with nothing else is ignored. A page that stays keeps them in script.lsp and script.txt. But if
+  that would now put one inside a paragraph, or leave it outside any, the whole script is stored without them.
+- One exception: if they begin a word that was split over two pages, the word now splits elsewhere, and
+  both pages go out.
 - A draft is refused if it has no scenes, text before the first heading, a scene number twice, a name
   with no spoken line, a tab or a control character inside a line, or a name whose directions leave
   no room on the page for the speech.

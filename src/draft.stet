@@ -1,6 +1,7 @@
 // Reads a draft: the plain text in which the writers hand in the script. README.md describes it.
 import unicode
 import ./script { Kind, Paragraph }
+import ./trimming { trimmed }
 
 pub table Problem | message: Str {
   not_utf8        | "it isn't UTF-8"
@@ -35,15 +36,6 @@ pub fn parse(file: [u8]) -> List<Paragraph> {
   reader.end_speech()
   if reader.paragraphs.is_empty() { fail Mistake { line_number: 1, problem: :no_scenes } }
   reader.paragraphs
-}
-
-// A writer can't see a byte-order mark or a zero-width space, and either could hide a line's mark.
-// The invisible characters that choose an emoji's form belong to it, so they stay.
-fn trimmed(text: Str) -> Str {
-  unicode.trim_where(text, char => {
-    is_emoji_form = char is '\u{fe00}'..='\u{fe0f}' | '\u{e0020}'..='\u{e007f}'
-    char.is_space() or (unicode.is_default_ignorable(char) and not is_emoji_form)
-  })
 }
 
 fn Reader.add_line(edit self, line: Str, line_number: Int) {

@@ -7,14 +7,17 @@ import ./legacy { OldReader }
 import ./notice_check { are_in_place, marks_cut_scenes }
 import ./paged_file
 import ./script { Page, Paragraph, Piece, paragraphs_of }
+import ./trimming { trimmed_pages }
 
 pub type Issue {
   pub readonly previous: List<Page>,
   pub readonly draft: List<Paragraph>,
   pub readonly sheets: List<Page>,
   pub readonly pages: List<Page>,
-  pub readonly file: Text,  // `pages`, in the paged format
+  pub readonly stored: List<Page>,  // `pages`, with what was trimmed from those that stay
+  pub readonly file: Text,          // `stored`, in the paged format
 }
+  claim @stored == @pages or trimmed_pages(@stored) == @pages
   claim is_swap(@previous, @sheets, @pages)
   claim has_rising_numbers(@pages)
   claim is_numbered(@sheets, @previous)
@@ -49,19 +52,20 @@ pub table FailedCheck | message: Str {
 }
 
 pub fn Issue.checked(
-  take previous: List<Page>,
+  stored_before: [Page],
   take draft: List<Paragraph>,
   take sheets: List<Page>,
 ) -> Issue {
   claim if succeeds {
-    result.previous == old previous and result.draft == old draft
+    result.previous == trimmed_pages(copy stored_before) and result.draft == old draft
   }
 
   claim if succeeds { result.sheets == old sheets }
   claim if succeeds {
-    any OldReader.read(file) returned pages { file == result.file.bytes and pages == result.pages }
+    any OldReader.read(file) returned pages { file == result.file.bytes and pages == result.stored }
   }
 
+  previous = trimmed_pages(copy stored_before)
   pages = swap_in(previous, sheets)
   if not has_rising_numbers(pages) { fail FailedCheck.wrong_number }
   if not has_numbers(sheets, previous) { fail FailedCheck.wrong_number }
@@ -82,11 +86,17 @@ pub fn Issue.checked(
   if not keeps_most_pages(previous, pages) { fail FailedCheck.unchanged_page }
   if not pages.all(page => keeps_names_with_speeches(page.lines)) { fail FailedCheck.stranded_name }
 
+  // A page that stays is stored as it was, unless what was trimmed would now be inside a paragraph.
+  var stored = swap_in(stored_before, sheets)
+  if stored != pages and (has_loose_line(stored) or trimmed_pages(stored) != pages) {
+    stored = pages
+  }
+
   // The reader also refuses a page that's too long or too wide.
-  file = paged_file.encode(pages)
+  file = paged_file.encode(stored)
   read_back = OldReader.read(file) catch _ { fail FailedCheck.misread }
-  if read_back != pages { fail FailedCheck.misread }
-  Issue { previous, draft, sheets, pages, file }
+  if read_back != stored { fail FailedCheck.misread }
+  Issue { previous, draft, sheets, pages, stored, file }
 }
 
 // What the crew does: each sheet replaces the page that has its number, or else goes in at the
@@ -159,6 +169,12 @@ fn has_next_revision(sheets: [Page], previous: [Page]) -> Bool {
   latest =
     previous.max_by(page => page.revision) else return sheets.all(sheet => sheet.revision == 0)
   sheets.all(sheet => sheet.revision - 1 == latest.revision)
+}
+
+// Whether a line continues a paragraph that's no longer there.
+fn has_loose_line(pages: [Page]) -> Bool {
+  lines = pages.flat_map(page => page.lines)
+  any at, line in lines { line.continues and lines.get(at - 1)?.kind != line.kind }
 }
 
 // Notices are no part of a draft.

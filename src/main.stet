@@ -18,6 +18,7 @@ import ./revising
 import ./script { Page, Paragraph }
 import ./stars { Stars }
 import ./summary
+import ./trimming { trimmed_pages }
 
 // All that's ever written is an Issue and a Pile, which have been checked.
 claim never uses files except [files.read, save]
@@ -35,7 +36,8 @@ claim before save(issued, _, _) {
 
 claim before save(issued, _, _) {
   if issued is some(checked) {
-    not read_issued called or (last read_issued returned pages and checked.previous == pages)
+    not read_issued called
+      or (last read_issued returned pages and checked.previous == trimmed_pages(pages))
   }
 }
 
@@ -115,7 +117,7 @@ fn add_files(edit tree: file_trees.TreeWriter, issued: read Issue?, pile: Pile) 
     (name == "script.lsp" and issued is some(checked) and text == checked.file)
       or (name == "script.txt"
         and issued is some(checked)
-        and is_printout(text, checked.pages, Cues.of(checked.pages), Stars {}))
+        and is_printout(text, checked.stored, Cues.of(checked.pages), Stars {}))
       or (name == "sheets.txt" and is_printout(text, pile.sheets, Cues.of(pile.pages), pile.stars))
   }
 
@@ -126,7 +128,7 @@ fn add_files(edit tree: file_trees.TreeWriter, issued: read Issue?, pile: Pile) 
 
   if issued is some(checked) {
     add_file(edit tree, "script.lsp", checked.file)
-    add_file(edit tree, "script.txt", printing.printed(checked.pages, Cues.of(checked.pages)))
+    add_file(edit tree, "script.txt", printing.printed(checked.stored, Cues.of(checked.pages)))
   }
 
   add_file(edit tree, "sheets.txt", printing.printed(pile.sheets, Cues.of(pile.pages), pile.stars))
@@ -160,12 +162,16 @@ fn catch_up(held_file: cli.File, current_file: cli.File, folder: cli.File) {
   claim before Console.print(_) { save returned _ }
   claim before save(issued, pile, _) {
     issued is none
-      and (any read_issued(file) returned pages { file == held_file and pages == pile.held })
-      and (any read_issued(file) returned pages { file == current_file and pages == pile.pages })
+      and (any read_issued(file) returned pages {
+        file == held_file and trimmed_pages(pages) == pile.held
+      })
+      and (any read_issued(file) returned pages {
+        file == current_file and trimmed_pages(pages) == pile.pages
+      })
   }
 
-  held = read_issued(held_file)
-  current = read_issued(current_file)
+  held = trimmed_pages(read_issued(held_file))
+  current = trimmed_pages(read_issued(current_file))
   pile = Pile.of_missed_nights(held, current) catch NotAnEarlierIssue {} {
     message = "{held_file} isn't an earlier issue of {current_file}"
     fail Failure { exit_code: bad_input, message }

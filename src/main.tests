@@ -587,3 +587,31 @@ test "nor is it starred when its page goes out, in a revision or a catch-up" wit
     expect read_file("pack/sheets.txt") == read_file("blue/sheets.txt")
   })
 }
+
+test "a name, a heading and a long word are the same without what can't be seen" with scenarios {
+  with_tool(() => {
+    cry = "A".repeat(40)
+    records =
+      "=1 0\nH|\u{feff}1 EV\nN|AYŞE\u{a0}\nS|\u{a0}{cry[..34]}\nS+{cry[34..]} ah\n=2 0\nS|Gel."
+    expect starred_revision(records, "# 1 EV - GECE\n@AYŞE\n{cry} ah\nGel.\n")
+      == ["revision 1: 1 sheet", "replace page 1: 1 star", "1 EV - GECE"]
+    expect tops("blue/script.txt") == ["1.", "2. AYŞE (CONT'D)"]
+  })
+}
+
+test "a page stays without them, if they'd now be inside a paragraph or outside any"
+    with scenarios {
+  with_tool(() => {
+    (records, text, stored) = each(
+      ("=1 0\nH|1\nA|Gel\u{a0}", "#1\nGel artık.", "=1 0\nH|1\nA|Gel\n=1A 1\nA+ artık."),
+      (
+        "=1 0\nH|1\nA|Gel\n=2 0\nA+ \u{a0}\nH|2",
+        "#1\n@A\nGel\n#2",
+        "=1 1\nH|1\nN|A\nS|Gel\n=2 0\nH|2",
+      ),
+    )
+
+    expect starred_revision(records, text)[0] == "revision 1: 1 sheet"
+    expect read_file("blue/script.lsp") == paged(stored)
+  })
+}

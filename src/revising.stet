@@ -6,6 +6,7 @@ import ./labels { Label }
 import ./notices
 import ./paging { height, page_height, paginate, strands_name }
 import ./script { Page, Paragraph, Piece }
+import ./trimming { trimmed_pages }
 import ./unchanged
 import ./wrapping { words_by_page, words_of_lines, words_of_paragraphs, wrap }
 
@@ -22,10 +23,11 @@ fn next_revision(previous: [Page]) -> Size {
 }
 
 pub fn sheets_for(
-  previous: [Page],
+  stored: [Page],
   draft: [Paragraph],
   max_height: Size = page_height,
 ) -> List<Page> {
+  previous = trimmed_pages(copy stored)
   words = words_of_paragraphs(notices.with_notices(previous, draft))
   (old_words, old_spans) = words_by_page(previous)
   aligned = Alignment(old_words, words)
