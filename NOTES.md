@@ -9,7 +9,7 @@
 
 ## Rules that must always hold
 1. Swapping the issued sheets into the previous script gives exactly the new text.
-2. A page whose contents haven't changed is never reissued or renumbered.
+2. A page whose contents haven't changed is never reissued or renumbered, whether or not it has a notice.
 3. A speaker's name is never stranded on a different page from the start of the speech.
 4. A cut scene leaves a notice, which stays until the scene comes back.
 5. A new page has a number of its own, which says where it goes in the script.
@@ -51,8 +51,10 @@
 - After 12Z comes 12ZA.
 - A page whose text is all gone is reissued once, saying that it's omitted, and keeps its number.
 - A notice reads "12 OMITTED", and stands where its scene did. When scenes change places, it stays
-  among those whose pages stay. A scene that's given a new number counts as cut and added.
-- New scenes go on either side of a notice by their numbers, even if that reissues the notice's page.
+  among those whose pages stay. A page that goes out anyway, for an edit or its cue, has no say in which
+  those are. A scene that's given a new number counts as cut and added.
+- New scenes go on either side of a notice by their numbers, even if that reissues the notice's page. But
+  where a scene has moved in between them, the page stays.
 - A scene's number is the digits and letters that its heading begins with. After a `.`, `/` or `-` it
   only goes on with a digit or a single letter. So 12/A and 12.3 are numbers, and "12.İÇ. EV" is scene 12.
 - Scene numbers are compared from the left, ignoring case and the `.`, `/` or `-` between parts. Runs of

@@ -1,5 +1,7 @@
 // Leaves a notice where a scene was cut.
-import ./script { Page, Paragraph, comes_before, leading_number, paragraphs_of, scene_numbers }
+import ./script {
+  Page, Paragraph, comes_before, leading_number, paragraphs_of, scene_numbers, scenes_of,
+}
 import ./staying { Scene }
 
 // The draft, with a notice for each scene of the issued script that it leaves out.
@@ -12,24 +14,28 @@ pub fn with_notices(previous: [Page], draft: [Paragraph]) -> List<Paragraph> {
   known = Set<Text>.of(old_numbers)
   remaining = Set<Text>.of(new_numbers)
   page_openers = notices_that_open_pages(previous)
+  kept = staying.find(previous, old_numbers, draft)
 
   // A notice keeps its place among the scenes that stay.
   var text = List<Paragraph>(), old_done: Size = 0, new_done: Size = 0
   end = Scene { before: old_scenes.size, after: new_scenes.size }
-  for next in staying.scenes(previous, old_numbers, draft) + [end] {
+  for next in kept.scenes + [end] {
     var waiting = Deque<Size>()
     for cut in old_done..next.before {
       if not remaining.has(old_numbers[cut]) { waiting.push_back(cut) }
     }
 
+    last_moved = new_numbers[..next.after].find_last_where(number => known.has(number)) else -1
     for added in new_done..next.after {
       // A new scene goes among the notices by its number. One that has moved here goes in at a page
-      // break, so that it parts no notice from its page.
+      // break, so that it parts no notice from its page, and nor do the new ones in front of it.
       while waiting.first() is some(cut) {
+        opened = page_openers.get(old_numbers[cut])
         goes_in_front = if known.has(new_numbers[added]) {
-          page_openers.has(old_numbers[cut])
+          opened is not none
         } else {
           comes_before(new_numbers[added], old_numbers[cut])
+            or (added < last_moved and opened is some(page) and kept.pages.has(page))
         }
 
         if goes_in_front { break }
@@ -48,28 +54,16 @@ pub fn with_notices(previous: [Page], draft: [Paragraph]) -> List<Paragraph> {
   text
 }
 
-fn notices_that_open_pages(pages: [Page]) -> Set<Text> {
-  var numbers = Set<Text>()
-  for page in pages {
+// By each such notice's number, the position of its page.
+fn notices_that_open_pages(pages: [Page]) -> Map<Text, Size> {
+  var numbers = Map<Text, Size>()
+  for at, page in pages {
     if page.lines.first() is some(line) and line.kind is :omitted {
-      numbers.add(leading_number(line.text))
+      numbers[leading_number(line.text)] = at
     }
   }
 
   numbers
-}
-
-// Each scene starts with its heading, or is just a notice.
-fn scenes_of(text: [Paragraph]) -> List<List<Paragraph>> {
-  var scenes = List<List<Paragraph>>()
-  for paragraph in text {
-    if paragraph.scene_number() is not none { scenes.push([]) }
-
-    // The old writer allows a title before the first scene, which belongs to none.
-    if not scenes.is_empty() { scenes[scenes.size - 1].push(paragraph) }
-  }
-
-  scenes
 }
 
 // A notice that has been issued keeps its wording, so that its page doesn't change.

@@ -16,7 +16,7 @@ pub fn find(pages: [Span], old_words: [Piece], new_words: [Piece]) -> List<PageS
 }
 
 // Each scene's number and its words. The first entry is for any title, and has no number.
-fn scene_spans(words: [Piece]) -> List<(Text, Span)> {
+pub fn scene_spans(words: [Piece]) -> List<(Text, Span)> {
   var spans = List<(Text, Span)>(), number = "", start: Size = 0
   for at, word in words {
     if word.opens_scene() {

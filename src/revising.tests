@@ -140,6 +140,18 @@ test "nor from the top of its page" {
   expect revised([first, second, "#1 a b #4 y z #3 p q r s"]) == "1A[4,y,z] 4[]"
 }
 
+test "nor does a new scene in front of the one that moves, whatever its number" {
+  first = "#1 #2 @A s #3"
+  second = "#2 @A s #3"  // 1[1 OMITTED,2] 2[A,s,3]
+  expect revised([first, second, "#1A x #3 #2 @A s"]) == "0A[1A,x,3] 2[A,s]"
+}
+
+test "a scene that's split as another moves past it keeps the notice on its last page" {
+  first = "#1 a b c d e f #2 x #3 p q"
+  second = "#1 a b c d e f #3 p q"  // 1[1,a,b] 2[c,d,e] 3[f,2 OMITTED] 4[3,p,q]
+  expect revised([first, second, "#3 p q #1 a #1A c d e f"]) == "1[3,p,q] 1A[1,a,1A] 4[]"
+}
+
 const long_speech = "#1 @A p q r s t u v w @B x y z"  // 1[1,A,p,q] 2[r,s,t,u,v] 3[w,B,x,y] 4[z]
 
 test "a new speaker reissues each page that the speech runs on to, and no other" {

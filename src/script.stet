@@ -72,6 +72,19 @@ pub fn scene_numbers(text: [Paragraph]) -> List<Text> {
   text.filter_map(paragraph => copy try paragraph.scene_number())
 }
 
+// Each scene starts with its heading, or is just a notice.
+pub fn scenes_of(text: [Paragraph]) -> List<List<Paragraph>> {
+  var scenes = List<List<Paragraph>>()
+  for paragraph in text {
+    if paragraph.scene_number() is not none { scenes.push([]) }
+
+    // The old writer allows a title before the first scene, which belongs to none.
+    if not scenes.is_empty() { scenes[scenes.size - 1].push(paragraph) }
+  }
+
+  scenes
+}
+
 const digits = ascii_set("0123456789")
 const alphabet = "ABCÇDEFGĞHIİJKLMNOÖPQRSŞTUÜVWXYZ"
 

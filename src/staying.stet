@@ -2,29 +2,38 @@
 // those, so a wrong choice would take a notice off a page that's otherwise unchanged.
 import diff
 import ./chains
-import ./script { Page, Paragraph, Piece, leading_number, scene_numbers }
+import ./cues
+import ./page_scenes { scene_spans }
+import ./script { Page, Paragraph, Span, comes_before, paragraphs_of, scene_numbers, scenes_of }
 import ./sure_places
 import ./wrapping { words_by_page, words_of_paragraphs }
 
 // A scene's position among the issued scenes, and among the draft's.
 pub data Scene { before: Size, after: Size }
 
-// The scenes that stay, in order. Any other that's in both texts has changed places with one of
-// these. `old_numbers` are those of the issued scenes and notices.
-pub fn scenes(previous: [Page], old_numbers: [Text], draft: [Paragraph]) -> List<Scene> {
+pub data Staying {
+  scenes: List<Scene>,  // in order. Any other that's in both texts has changed places with one.
+  pages: Set<Size> = Set(),  // those that the scenes were chosen to keep, if there was a choice
+}
+
+// `old_numbers` are those of the issued scenes and notices.
+pub fn find(previous: [Page], old_numbers: [Text], draft: [Paragraph]) -> Staying {
   new_numbers = scene_numbers(draft)
   surviving = surviving_scenes(old_numbers, new_numbers)
   in_order = those_in_order(surviving)
   has_notices = surviving.size < old_numbers.size
-  if in_order.size == surviving.size or not has_notices { return in_order }
+  if in_order.size == surviving.size or not has_notices { return Staying { scenes: in_order } }
 
   var matched = List<Scene>()
   for change in diff.items(old_numbers, new_numbers) {
     if change is :same(before, after) { matched.push(Scene { before, after }) }
   }
 
-  anchored = scenes_on_kept_pages(previous, draft)
-  those_in_order(surviving.filter(scene => anchored.has(scene.before)) + matched + surviving)
+  text = with_notices_in_tow(previous, old_numbers, draft)
+  pages = pages_to_keep(previous, text, Set.of(surviving.map(scene => old_numbers[scene.before])))
+  anchored = scenes_on(pages, previous)
+  preferred = surviving.filter(scene => anchored.has(scene.before))
+  Staying { scenes: those_in_order(preferred + matched + surviving), pages }
 }
 
 fn surviving_scenes(old_numbers: [Text], new_numbers: [Text]) -> List<Scene> {
@@ -50,16 +59,41 @@ fn those_in_order(candidates: [Scene]) -> List<Scene> {
   taken
 }
 
-// The positions of the issued scenes that have text on a page which can stay, if its notices do.
-fn scenes_on_kept_pages(previous: [Page], draft: [Paragraph]) -> Set<Size> {
-  remaining = Set<Text>.of(scene_numbers(draft))
+// The positions of as many pages as can stay in this text, cue and all.
+fn pages_to_keep(previous: [Page], text: [Paragraph], surviving: Set<Text>) -> Set<Size> {
   (old_words, spans) = words_by_page(previous.map(page => {
-    Page { ..page, lines: page.lines.filter(line => not is_lasting_notice(line, remaining)) }
+    if has_only_notices(page) { Page { ..page, lines: [] } } else { page }
   }))
 
-  places = sure_places.find(spans, old_words, words_of_paragraphs(draft))
-  kept = Set<Size>.of(chains.longest(places, _ => 0).map(place => place.page))
+  new_words = words_of_paragraphs(text)
 
+  // A page whose words have turned up in another scene says nothing about its own. A new heading or
+  // a lost one only splits or joins scenes, so it doesn't make another.
+  old_scenes = scene_spans(old_words).filter(((number, _)) => surviving.has(number))
+  new_scenes = scene_spans(new_words).filter(((number, _)) => surviving.has(number))
+  places = sure_places.find(spans, old_words, new_words).filter(place => {
+    start = spans[place.page].start
+    first =
+      old_words[start..].find_where(word => word.kind is not :omitted) else panic("it has text")
+    number_at(old_scenes, start + first) == number_at(new_scenes, place.start + first)
+  })
+
+  same_cue = cues.unchanged_at(places, spans, old_words, new_words)
+
+  // A stock reply of a scene that was cut can match by chance, so it doesn't win a tie.
+  homes = page_scenes.find(spans, old_words, new_words)
+  chain =
+    chains.longest(same_cue, place => if homes[place.page].after.has(place.start) { 0 } else { 1 })
+  Set<Size>.of(chain.map(place => place.page))
+}
+
+// The number of the last of these scenes to start by this word.
+fn number_at(scenes: [(Text, Span)], word: Size) -> Text? {
+  copy (try scenes.get(scenes.partition_point(((_, span)) => span.start <= word) - 1)).0
+}
+
+// The positions of the issued scenes that have text on these pages.
+fn scenes_on(kept: Set<Size>, previous: [Page]) -> Set<Size> {
   var anchored = Set<Size>(), scene_count = 0
   for index, page in previous {
     for line in page.lines {
@@ -71,7 +105,51 @@ fn scenes_on_kept_pages(previous: [Page], draft: [Paragraph]) -> Set<Size> {
   anchored
 }
 
-// The page of a notice whose scene has come back can't stay.
-fn is_lasting_notice(line: Piece, remaining: Set<Text>) -> Bool {
-  line.kind is :omitted and not remaining.has(leading_number(line.text))
+// Such a page stays among whichever scenes do, so it has no say in choosing them.
+fn has_only_notices(page: Page) -> Bool { page.lines.all(line => line.kind is :omitted) }
+
+// The draft as it would be if each notice went along with the scene that it shares a page with. So
+// it has each page with a notice that could stay, provided that its scene does.
+fn with_notices_in_tow(
+  previous: [Page],
+  old_numbers: [Text],
+  draft: [Paragraph],
+) -> List<Paragraph> {
+  (numbers, known) = (scene_numbers(draft), Set<Text>.of(old_numbers))
+  var places = Map<Text, Size>()
+  for at, number in numbers { places[number] = at }
+
+  // For each gap between scenes, the notices that go with the one before, and with the one after.
+  var behind = List.filled(numbers.size + 1, List<Paragraph>()), in_front = copy behind
+  var last_gap: Size = 0
+  for page in previous {
+    if has_only_notices(page) { continue }
+    paragraphs = paragraphs_of([page])
+    for at, paragraph in paragraphs {
+      number = paragraph.scene_number() else continue
+      if places.get(number) is some(place) {
+        last_gap = place + 1
+      } else if paragraph.kind is :omitted {
+        next = paragraphs[at..].filter_map(later => places.get(try later.scene_number())).first()
+        var gap = last_gap
+        if next is some(place) {
+          gap = (numbers[..place].find_last_where(other => known.has(other)) else -1) + 1
+        }
+
+        // New scenes go by their numbers, even between a notice and the rest of its page.
+        while numbers.get(gap) is some(added)
+            and not known.has(added)
+            and comes_before(added, number) {
+          gap += 1
+        }
+
+        edit notices = if next is none { behind[gap] } else { in_front[gap] }
+        notices.push(paragraph)
+      }
+    }
+  }
+
+  var text = List<Paragraph>()
+  for gap, scene in scenes_of(draft) + [[]] { text.append(behind[gap] + in_front[gap] + scene) }
+  text
 }

@@ -5,7 +5,6 @@ import ./issue { Issue }
 import ./notice_check { are_in_place }
 import ./paging { first_pages }
 import ./revising { sheets_for }
-import ./script { paragraphs_of }
 
 type Length = Int where 0 <= it <= 8
 type Lengths = List<Length> where 3 <= it.size <= 6
@@ -81,15 +80,25 @@ fn speaker_at(text: [Paragraph], at: Size) -> Text? {
   copy (try text[..at].last_where(paragraph => paragraph.kind is :speaker)).text
 }
 
-// The most pages that can stay in this text, of those whose words were issued just once.
+fn scene_at(text: [Paragraph], at: Size) -> Text? { copy try scene_numbers(text[..=at]).last() }
+
+// Whether a new scene's number falls between two notices that are alone on this page.
+fn must_be_split(page: [Paragraph], text: [Paragraph], issued: [Paragraph]) -> Bool {
+  page.all(line => line.kind is :omitted) and scene_numbers(text).any(number => {
+    not scene_numbers(issued).has(number) and page[0].text < number < page[page.size - 1].text
+  })
+}
+
+// The most pages that can stay in their own scenes, of those whose words were issued just once.
 fn most_that_stay(pages: [Page], text: [Paragraph]) -> Int {
   issued = paragraphs_of(pages)
   var best = List.filled(text.size + 1, 0)  // within the first so many lines
   for page in pages {
     lines = paragraphs_of([page])
-    if lines.is_empty() { continue }
+    if lines.is_empty() or must_be_split(lines, text, issued) { continue }
     [was] = starts_of(lines, issued) else continue
     for _, start in reverse starts_of(lines, text) {
+      if scene_at(text, start) != scene_at(issued, was) { continue }
       if speaker_at(text, start) != speaker_at(issued, was) { continue }
       if start > 0 and text[start - 1].kind is :speaker { continue }
       for end in start + lines.size..=text.size { best[end] = max(best[end], best[start] + 1) }
@@ -99,12 +108,8 @@ fn most_that_stay(pages: [Page], text: [Paragraph]) -> Int {
   best[text.size]
 }
 
-test "no other place for the notices would let more pages stay" (
-  lengths: Lengths,
-  cuts: [u8; 2],
-  nights: [(u8, u8, Night); 4],
-  max_height: Height,
-) {
+// Locks scenes of these lengths, and checks each night's issue.
+fn check_shoot(lengths: [Length], nights: [List<Edit>], max_height: Size) {
   var scenes = List.filled_by(lengths.size, at => Written {
     number: 10 * (at + 1),
     speaker: "A",
@@ -112,8 +117,7 @@ test "no other place for the notices would let more pages stay" (
   })
 
   var pages = first_pages(scenes.flat_map(paragraphs), max_height), id: Size = 0
-  first_night: List<Edit> = [:cut(cuts[0]), :cut(cuts[1])]
-  for edits in [first_night] + nights.map(((from, to, more)) => [Edit.move(from, to)] + more) {
+  for edits in nights {
     for change in edits {
       id += 1
       apply(change, edit scenes, id)
@@ -133,4 +137,49 @@ test "no other place for the notices would let more pages stay" (
 
     pages = next
   }
+}
+
+test "no other place for the notices would let more pages stay" (
+  lengths: Lengths,
+  cuts: [u8; 2],
+  nights: [(u8, u8, Night); 4],
+  max_height: Height,
+) {
+  first: List<Edit> = [:cut(cuts[0]), :cut(cuts[1])]
+  later = nights.map(((from, to, more)) => [Edit.move(from, to)] + more)
+  check_shoot(lengths, [first] + later, max_height)
+}
+
+test "nor would it where a page's stock replies turn up in another scene" {
+  check_shoot(
+    [1, 1, 0],
+    [
+      [:cut(0)],
+      [:move(1, 0), :add_last_line(0), :add_stock_reply(1)],
+      [:move(1, 0), :add_stock_reply(1)],
+    ],
+    5,
+  )
+
+  // The other scene is new.
+  check_shoot(
+    [1, 1, 1, 0],
+    [
+      [:cut(2), :cut(0)],
+      [:move(1, 0), :add_stock_reply(1)],
+      [:move(1, 0), :add_scene(2, 20), :add_stock_reply(2)],
+    ],
+    5,
+  )
+
+  // The page's own scene is cut.
+  check_shoot(
+    [3, 0, 0, 1, 1, 3],
+    [
+      [:cut(1), :cut(1)],
+      [:cut(1), :add_stock_reply(1)],
+      [:move(0, 2), :cut(0), :add_stock_reply(1)],
+    ],
+    5,
+  )
 }
