@@ -1,6 +1,9 @@
 # Notes
 
 ## Open questions
+- **When two scenes change places and both go out anyway, which keeps its pages?** Rule 12 can't hold for
+  both. The larger usually does, as "Other rules" says. So a scene with a new speaker can still keep its pages
+  against one edited scene that's no larger.
 - **Does a page go out when only its cue changes,** as when the speaker is renamed on the page before?
   Yes, with the lines and the number that it had. Otherwise the crew's copy would name the wrong speaker,
   against rules 1 and 11. So for rule 2, a cue is part of its page's contents.
@@ -22,6 +25,8 @@
 9. Stars aside, swapping a catch-up into the held script gives exactly the current one, cues included.
 10. A catch-up for one night gives the same sheets.txt and summary as that night's `revise`.
 11. A printed page has a cue exactly when it opens in mid-speech, and the cue names that speech's speaker.
+12. A page that goes out anyway never pushes other scenes off their pages. Only scenes that change places,
+    and pages that really stay, can make a scene leave its pages.
 
 ## Other rules
 - A page holds 55 lines. Action wraps at 60 characters, a name at 38, speech at 35 and a direction at
@@ -35,6 +40,12 @@
 - When scenes change places, the new order wins, and as many pages stay as it allows. So of a long scene
   and a short one, the short one is reissued at its new place, whichever of them the writer moved. The
   pages that it left are reissued blank.
+- A short page that can stay, cue and all, stays wherever its words now are, even if the scenes between then
+  leave their pages. With a new cue, it only keeps its lines if they're still among the text around them.
+- Where scenes change places and their pages go out anyway, those with more matching paragraphs keep their
+  pages, unless another choice keeps more scenes and as much of the pages, or a whole page more. A page that
+  goes out just for its cue doesn't count toward that.
+- A heading that moves by itself, or a scene that's numbered again, leaves the text on its pages.
 - If a name would be stranded in front of an unchanged page, the name and its first words go on one
   page. The second page has then changed, and is reissued.
 - A page whose words another scene repeats, as a flashback does, is looked for in its own scene, near

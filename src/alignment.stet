@@ -5,23 +5,54 @@
 import diff
 import ./paging { strands_name }
 import ./script { Piece, Span, leading_number }
+import ./staying { Scene }
 
-pub type Alignment { passages: List<Passage> }
+pub type Alignment {
+  passages: List<Passage>,
+  carried: Set<Text>,   // the numbers of the headings that moved, and took other passages along
+  replaced: Set<Text>,  // those of the headings that have another in their place, in either text
+}
 
 // A passage of the issued text. Apart from `old_start`, its positions count the new text's words.
 type Passage {
   old_start: Size,
-  now: Span,      // the passage itself, or its share of what replaced it
-  rewrite: Span,  // all that replaced it and the changed passages next to it
+  now: Span,         // the passage itself, or its share of what replaced it
+  rewrite: Span,     // all that replaced it and the changed passages next to it
+  is_matched: Bool,  // It may have another name or heading, which wasn't compared.
   is_unchanged: Bool,
 }
 
 pub fn Alignment.new(old_words: [Piece], new_words: [Piece]) -> Alignment {
+  lined_up(old_words, new_words, none)
+}
+
+// Holds these headings together, given where they are among the words, and compares the text
+// between them. That's narrow enough to leave out the names, so a speech is still found after a
+// rename.
+pub fn Alignment.by_scenes(old_words: [Piece], new_words: [Piece], anchors: [Scene]) -> Alignment {
+  lined_up(old_words, new_words, anchors)
+}
+
+fn lined_up(old_words: [Piece], new_words: [Piece], anchors: [Scene]?) -> Alignment {
   old_starts = passage_starts(old_words)
   new_starts = passage_starts(new_words)
-  var passages = List<Passage>()
+  old_keys = keys(old_words, old_starts, has_names: anchors is none)
+  new_keys = keys(new_words, new_starts, has_names: anchors is none)
+  held = (anchors else []).map(scene => Scene {
+    before: old_starts.partition_point(start => start < scene.before),
+    after: new_starts.partition_point(start => start < scene.after),
+  })
 
-  for (before, after) in counterparts(keys(old_words, old_starts), keys(new_words, new_starts)) {
+  var passages = List<Passage>(), left = Set<Text>(), arrived = Set<Text>(), replaced = Set<Text>()
+  for (before, after) in counterparts(old_keys, new_keys, held) {
+    old_numbers = numbers(old_keys[before.start..before.end])
+    new_numbers = numbers(new_keys[after.start..after.end])
+    if before.size() > after.size() + 1 { left.extend(old_numbers) }
+    if after.size() > before.size() + 1 { arrived.extend(new_numbers) }
+    if not (old_numbers.is_empty() or new_numbers.is_empty()) {
+      replaced.extend(old_numbers + new_numbers)
+    }
+
     rewrite = Span { start: new_starts[after.start], end: new_starts[after.end] }
 
     // The passages of a rewrite are shared out evenly among those that they replace.
@@ -33,14 +64,22 @@ pub fn Alignment.new(old_words: [Piece], new_words: [Piece]) -> Alignment {
       old_start = old_starts[before.start + index]
       old_end = old_starts[before.start + index + 1]
       is_unchanged = old_words[old_start..old_end] == new_words[now.start..now.end]
-      passages.push(Passage { old_start, now, rewrite, is_unchanged })
+      is_matched = last == first + 1 and old_keys[before.start + index] == new_keys[first]
+      passages.push(Passage { old_start, now, rewrite, is_matched, is_unchanged })
     }
   }
 
   // A last, empty passage stands for the end of the text.
   end = Span { start: new_words.size, end: new_words.size }
-  passages.push(Passage { old_start: old_words.size, now: end, rewrite: end, is_unchanged: true })
-  Alignment { passages }
+  passages.push(Passage {
+    old_start: old_words.size,
+    now: end,
+    rewrite: end,
+    is_matched: true,
+    is_unchanged: true,
+  })
+
+  Alignment { passages, carried: left.intersection(arrived), replaced }
 }
 
 // Where each passage starts, followed by where the last one ends.
@@ -57,22 +96,32 @@ fn passage_starts(words: [Piece]) -> List<Size> {
 }
 
 // A heading or a notice is known by its scene's number, so the one lines up with the other.
-fn keys(words: [Piece], starts: [Size]) -> List<List<Piece>> {
+fn keys(words: [Piece], starts: [Size], has_names: Bool) -> List<List<Piece>> {
   List.filled_by(starts.size - 1, index => {
     passage = words[starts[index]..starts[index + 1]]
     if passage[0].kind is :heading | :omitted {
       [Piece { kind: :heading, text: leading_number(passage[0].text) }]
-    } else {
+    } else if has_names or passage[0].kind is not :speaker {
       copy passage
+    } else {
+      [Piece { kind: :speaker, text: "" }] + passage.filter(word => word.kind is not :speaker)
     }
   })
 }
 
+fn numbers(passage_keys: [List<Piece>]) -> List<Text> {
+  passage_keys.filter(key => key[0].kind is :heading).map(key => key[0].text)
+}
+
 // Pairs each passage that's in both lists with itself, and each run between those with the other
 // list's. Either run may be empty.
-fn counterparts(old_keys: [List<Piece>], new_keys: [List<Piece>]) -> List<(Span, Span)> {
+fn counterparts(
+  old_keys: [List<Piece>],
+  new_keys: [List<Piece>],
+  held: [Scene],
+) -> List<(Span, Span)> {
   var pairs = List<(Span, Span)>(), old_done: Size = 0, new_done: Size = 0
-  for (before, after) in matches(old_keys, new_keys) {
+  for (before, after) in matches_between(held, old_keys, new_keys) {
     pairs.push((Span { start: old_done, end: before }, Span { start: new_done, end: after }))
     old_done = before + 1
     new_done = after + 1
@@ -82,6 +131,28 @@ fn counterparts(old_keys: [List<Piece>], new_keys: [List<Piece>]) -> List<(Span,
   pairs.push(
     (Span { start: old_done, end: old_keys.size }, Span { start: new_done, end: new_keys.size })
   )
+  pairs
+}
+
+// The held passages, and the matches in each stretch between them.
+fn matches_between(
+  held: [Scene],
+  old_keys: [List<Piece>],
+  new_keys: [List<Piece>],
+) -> List<(Size, Size)> {
+  var pairs = List<(Size, Size)>(), old_done: Size = 0, new_done: Size = 0
+  for next in held + [Scene { before: old_keys.size, after: new_keys.size }] {
+    for (before, after) in matches(
+      old_keys[old_done..next.before],
+      new_keys[new_done..next.after],
+    ) {
+      pairs.push((old_done + before, new_done + after))
+    }
+
+    if next.before < old_keys.size { pairs.push((next.before, next.after)) }
+    (old_done, new_done) = (next.before + 1, next.after + 1)
+  }
+
   pairs
 }
 
@@ -129,3 +200,20 @@ pub fn Alignment.page_break(self, old_at: Size) -> Size {
 
 // All of the new text that this word may have become.
 pub fn Alignment.reach(self, old_at: Size) -> Span { @passage_at(old_at).rewrite }
+
+// Whether a heading is expected just where it is, given its position among the words.
+pub fn Alignment.has(self, heading: Scene) -> Bool { @expected(heading.before) == heading.after }
+
+// Whether a scene whose heading wasn't matched would be moved, given its number and its old words.
+// It wouldn't if its text is where it was and just the heading has gone, as when it's renumbered.
+pub fn Alignment.carries_off(self, number: Str, scene: Span) -> Bool {
+  first = @passages.partition_point(passage => passage.old_start < scene.start)
+  end = @passages.partition_point(passage => passage.old_start < scene.end)
+  @carried.has(number)
+    or not (@replaced.has(number) or @passages[first..end].any(passage => passage.is_matched))
+}
+
+// Whether a place in the new text overlaps what these old words may have become.
+pub fn Alignment.reaches(self, words: Span, place: Span) -> Bool {
+  @reach(words.start).start < place.end and place.start < @reach(words.end - 1).end
+}

@@ -1,5 +1,4 @@
 // Fits a new draft onto a locked script's pages, and proposes the sheets to issue.
-import ./alignment { Alignment }
 import ./cues { Cues }
 import ./issue { swap_in }
 import ./labels { Label }
@@ -30,8 +29,7 @@ pub fn sheets_for(
   previous = trimmed_pages(copy stored)
   words = words_of_paragraphs(notices.with_notices(previous, draft))
   (old_words, old_spans) = words_by_page(previous)
-  aligned = Alignment(old_words, words)
-  kept = unchanged.find_pages(old_spans, old_words, words, aligned)
+  (kept, aligned) = unchanged.find_pages(old_spans, old_words, words)
   next_kept = unchanged.next_starts(kept, words.size)
 
   var sheets = Sheets { revision: next_revision(previous), max_height }

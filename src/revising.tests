@@ -178,6 +178,50 @@ test "a page whose words two speakers now say stays with its own" {
   expect revised(["#1 @A s t u", "#1 @B s t u @A v u"]) == "1[1,B,s,t] 1A[u,A,v]"
 }
 
+const before_short_page = "#1 @A p q #2 @B s t #3 @B u v"
+const short_page = "#1 @A p q r #2 @B s t #3 @B u v"  // 1[1,A,p,q] 1A[r] 2[2,B,s,t] 3[3,B,u,v]
+
+test "a short page that can stay, cue and all, does, though that pushes scenes off their pages" {
+  expect revised([before_short_page, short_page, "#1 @A p q #2 @C s t #3 @A u r"])
+    == "1aA[2,C,s,t] 1aB[3,A,u] 2[] 3[]"
+}
+
+test "one that goes out for its cue pushes no scene, in either direction" {
+  expect revised([before_short_page, short_page, "#1 @A p q #2 @C x y #3 @C z r"])
+    == "1A[] 2[2,C,x,y] 3[3,C,z,r]"
+  expect revised([before_short_page, "{before_short_page} r", "#1 @C x r #2 @C y z #3 @B u v"])
+    == "1[1,C,x,r] 2[2,C,y,z] 3A[]"
+}
+
+test "nor the renamed speeches of its own scene" {
+  first = "#1 @A p q @B s @B t @B u @B v"  // 2[B,s,B,t] 3[B,u,B,v]
+  second = first.replace("q", "q r")
+  expect revised([first, second, first.replace("@B", "@C") + " r"])
+    == "1A[] 2[C,s,C,t] 3[C,u,C,v] 3A[r]"
+}
+
+test "nor does its scene take several others along when it moves" {
+  first = "#1 @A k l m n o p q #2 a b #3 c d"  // 1[1,A,k,l] 2[m,n,o,p,q] 3[2,a,b] 4[3,c,d]
+  expect revised([first, "#2 w x #3 y z #1 @B k l m n o p q"])
+    == "1[] 2[] 3[2,w,x] 4[3,y,z] 4A[1,B,k,l] 4B[m,n,o,p,q]"
+}
+
+test "but a long scene whose pages all change still outweighs two short ones that pass it" {
+  first = "#1 a b c d e f g h #2 i #3"  // 1[1,a,b] 2[c,d,e] 3[f,g,h] 4[2,i,3]
+  expect revised([first, "#2 j #3 #1 a x c y e f z h"]).ends_with("2[c,y,e] 3[f,z,h] 4[]")
+}
+
+test "and one whose speeches are all renamed outweighs one whose paragraphs still match" {
+  long = "#1 @A a @A b @A c @A d @A e"  // 1[1,A,a] 2[A,b,A,c] 3[A,d,A,e] 4[2,f,g]
+  expect revised(["{long} #2 f g", "#2 f g2 g {long.replace("@A", "@B")}"])
+    .ends_with("2[B,b,B,c] 3[B,d,B,e] 4[]")
+}
+
+test "text stays on its page when just a heading moves, or the scenes are numbered again" {
+  expect revised(["#1 a b #2 c d e f g", "#1 a x c d #2 e f y"]) == "1[1,a,x] 2[c,d] 3[2,e,f] 3A[y]"
+  expect revised(["#1 a b #2 c d #3 e f", "#2 a b #3 c d #4 e f"]).ends_with("2[3,c,d] 3[4,e,f]")
+}
+
 // The generated tests below work on the text alone, and know nothing of how pages are matched.
 
 // The text of some lines, with a newline and the kind's code in front of each paragraph.

@@ -8,7 +8,7 @@ import ./script { Page, Paragraph, Span, comes_before, paragraphs_of, scene_numb
 import ./sure_places
 import ./wrapping { words_by_page, words_of_paragraphs }
 
-// A scene's position among the issued scenes, and among the draft's.
+// A scene's position in the issued text and in the new one, counting scenes or words.
 pub data Scene { before: Size, after: Size }
 
 pub data Staying {
@@ -47,7 +47,7 @@ fn surviving_scenes(old_numbers: [Text], new_numbers: [Text]) -> List<Scene> {
 }
 
 // Takes each scene that's in order with those that were taken before it.
-fn those_in_order(candidates: [Scene]) -> List<Scene> {
+pub fn those_in_order(candidates: [Scene]) -> List<Scene> {
   var taken = List<Scene>()
   for scene in candidates {
     at = taken.partition_point(other => other.before < scene.before)

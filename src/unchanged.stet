@@ -4,18 +4,20 @@ import ./alignment { Alignment }
 import ./chains { Place }
 import ./concordance { has_page_at }
 import ./cues
+import ./scene_anchors
 import ./script { Piece, Span }
 import ./sure_places
 
 // For each page, given as its span of the old words, where it is among the new ones. That's none if
 // its words have changed, it's blank, or it has to give way to pages that it has changed places
-// with. The places are in order and don't overlap.
+// with. The places are in order and don't overlap. The alignment says where the rest has gone.
 pub fn find_pages(
   pages: [Span],
   old_words: [Piece],
   new_words: [Piece],
-  alignment: Alignment,
-) -> List<Span?> {
+) -> (List<Span?>, Alignment) {
+  alignment = Alignment(old_words, new_words)
+
   // A page with just a stock reply could match far away by chance, and drive the text between
   // there and here off its own pages. So it's only looked for close by, unless it's sure.
   close = find_close_by(pages, old_words, new_words, alignment)
@@ -30,16 +32,26 @@ pub fn find_pages(
   same_cue = cues.unchanged_at(places, pages, old_words, new_words)
   staying = chains.longest(same_cue, place => distance(place, pages, close, alignment))
 
-  // A page with a new cue goes out anyway, so no other page gives way to it.
-  possible = places.filter(place => fits_among(place, staying))
-  kept = chains.longest(possible, place => distance(place, pages, close, alignment))
+  // The other pages go out anyway, so their text mustn't draw any scene away from its own pages.
+  recued = Set<Size>.of(places.map(place => place.page))
+    .difference(Set.of(same_cue.map(place => place.page)))
+  layout = scene_anchors.realigned(alignment, pages, old_words, new_words, staying, recued)
+
+  // So a page with a new cue only keeps its lines if they're still among the text around them.
+  stays = Set<Place>.of(staying)
+  possible = places.filter(place => {
+    span = Span { start: place.start, end: place.end }
+    stays.has(place) or (fits_among(place, staying) and layout.reaches(pages[place.page], span))
+  })
+
+  kept = chains.longest(possible, place => distance(place, pages, close, layout))
 
   var found = none_found(pages.size)
   for place in kept {
     found[place.page] = Span { start: place.start, end: place.end }
   }
 
-  found
+  (found, layout)
 }
 
 // How far a place is from where its page was expected.

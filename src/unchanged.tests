@@ -11,7 +11,7 @@ fn starts(before: Str, after: Str) -> Text {
     pages.push(Span { start: pages.last()?.end else 0, end: words(text).size })
   }
 
-  found = find_pages(pages, words(text), words(after), Alignment(words(text), words(after)))
+  found = find_pages(pages, words(text), words(after)).0
   found.map(place => if place is some(span) { "{span.start}" } else { "-" }).join(" ")
 }
 

@@ -228,6 +228,27 @@ def rename(name, scene_count):
     assert cue_count > 0 and sorted(starred) == ["VELİ"] * len(speeches) + ["VELİ (CONT'D)"] * cue_count
 
 
+def stray_word(name, scene_count):
+    """Gives a one-word page's word to the last scene, on a night when each page between is renamed."""
+
+    def script(speaker, first_ending, last_ending):
+        scenes = []
+        for number in range(1, scene_count + 1):
+            lines = [("speech", f"Söz {number} {line}.") for line in range(51)]
+            scenes.append((str(number), [[("name", speaker if number > 1 else "AYŞE"), *lines, ("speech", "Gel")]]))
+        scenes[0][1][0][-1], scenes[-1][1][0][-1] = ("speech", first_ending), ("speech", last_ending)
+        return scenes
+
+    binder = {}
+    issue(binder, script("ALİ", "Gel", "Git"), ["lock"], name)
+    assert list(issue(binder, script("ALİ", "Gel artık.", "Git"), ["revise", f"{name}/script.lsp"], f"{name}1")) == ["1A"]
+    sheets = issue(binder, script("VELİ", "Gel", "Git artık."), ["revise", f"{name}1/script.lsp"], f"{name}2")
+    assert sheets.pop("1A") == []
+    assert {label: lines[1] for label, lines in sheets.items()} == {
+        str(number): f"{number} İÇ. KONAK" for number in range(2, scene_count + 1)
+    }, "a scene has left its page"
+
+
 def reorder(name, scene_count, drafts):
     """Moves one scene of a locked script by up to three places, in one draft after another."""
     scenes, locked = [(str(number + 1), scene()) for number in range(scene_count)], {}
@@ -243,3 +264,4 @@ shoot("episode", scene_count=80, nights=25, rewrites=12)  # about 160 pages
 shoot("season", scene_count=2000, nights=1, rewrites=1500)  # about 4,000 pages
 reorder("moves", scene_count=12, drafts=40)
 rename("renamed", scene_count=500)  # about 1,000 pages
+stray_word("stray", scene_count=100)
