@@ -82,8 +82,7 @@ fn pages_to_keep(previous: [Page], text: [Paragraph], surviving: Set<Text>) -> S
 
   // A stock reply of a scene that was cut can match by chance, so it doesn't win a tie.
   homes = page_scenes.find(spans, old_words, new_words)
-  chain =
-    chains.longest(same_cue, place => if homes[place.page].after.has(place.start) { 0 } else { 1 })
+  chain = chains.longest(same_cue, place => if homes[place.page].after.size() > 0 { 0 } else { 1 })
   Set<Size>.of(chain.map(place => place.page))
 }
 
