@@ -4,11 +4,9 @@
 - **When two scenes change places and both go out anyway, which keeps its pages?** Rule 12 can't hold for
   both. The larger usually does, as "Other rules" says. So a scene with a new speaker can still keep its pages
   against one edited scene that's no larger.
-- **Does a page go out when only its cue changes,** as when the speaker is renamed on the page before?
-  Yes, with the lines and the number that it had. Otherwise the crew's copy would name the wrong speaker,
-  against rules 1 and 11. So for rule 2, a cue is part of its page's contents.
-- **Is a cue ever starred?** Yes, when the speaker has changed, and the summary counts that star. The exact
-  rule is under "Stars and catch-ups".
+- **Should a page that's there for its cue rescue a catch-up that would be refused?** It doesn't. Someone
+  whose discarded revision reissued a page that hasn't gone out since is still refused, since the same
+  leniency would let swapped arguments undo a revision.
 
 ## Rules that must always hold
 1. Swapping the issued sheets into the previous script gives exactly the new text.
@@ -53,8 +51,8 @@
 - A page with just a stock reply that its own scene has twice is only looked for near where it was, and
   next to its unchanged neighbors. So it can go out again when the text around it moves.
 - Text stays on its page where it fits, as far as comparing paragraphs can tell where it went. Overflow
-  goes on the blank pages that follow, or on the next page if that has changed too and has room, and
-  otherwise on new lettered pages.
+  goes on the blank pages that follow, or on the next page if that has changed too and all of its own text
+  fits as well, and otherwise on new lettered pages.
 - A heading that would end a page goes with its scene onto the next one, unless that one hasn't changed,
   or the heading is all that's left on its own page.
 - Text that's added between two unchanged pages gets a lettered page, even if they have room. So does
@@ -97,6 +95,8 @@
 - It takes the place of the empty line under the page number, and uses none of the 55 lines.
 - The paged format stores no cues. An issued page counts as having the cue that its script gives it, so
   none goes out merely because it was first printed without one.
+- A page goes out when only its cue changes, with the lines and the number that it had, and that cue is
+  starred. So for rule 2, a cue is part of its page's contents.
 - Speech with no name above it, which only the old writer allows, has no cue.
 
 ## Stars and catch-ups
@@ -110,6 +110,7 @@
   counts as removed and added, and never as the text of a page that stays.
 - Where text is removed and nothing replaces it, the line with the word before the gap is starred. If
   that word is missing or on a page that stays, it's the line with the word after, unless its page stays too.
+  For this star, a page that goes out just for its cue counts as one that stays.
 - A new notice is starred, and so is every blank sheet's "(PAGE 4 OMITTED)", even in a catch-up where
   the page was blank, and is blank again.
 - A cue that its page didn't have is starred if the words under it were another speaker's, going by the

@@ -1,4 +1,6 @@
 # Reviews
+None of the bugs below is open. Four were fixed. The owner kept the star for removed text and the lettered
+page for overflow as they were, and NOTES.md has both as rules.
 
 ## 2027-01-09, at ba99e3a
 A second look, where the review below didn't go. Its four bugs are still open, and aren't repeated here.

@@ -58,6 +58,10 @@ test "an overflow goes on the next page, if that has changed and has room" {
   expect revised([locked, "#1 a b #2 x c d e g"]) == "2[2,x,c] 3[d,e,g]"
 }
 
+test "but only if all of that page's own text fits too" {
+  expect revised([locked, "#1 a b #2 x c d e y f g"]) == "2[2,x,c] 2A[d] 3[e,y,f] 3A[g]"
+}
+
 test "a heading isn't left at the foot of a page when the next one goes out too" {
   expect revised(["#1 a b c d", "#1 x #2 y d"]) == "1[1,x] 2[2,y,d]"
 }
