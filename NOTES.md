@@ -2,8 +2,8 @@
 
 ## Open questions
 - **When two scenes change places and both go out anyway, which keeps its pages?** Rule 12 can't hold for
-  both. The larger usually does, as "Other rules" says. So a scene with a new speaker can still keep its pages
-  against one edited scene that's no larger.
+  both. The one with more matching paragraphs does, unless the other has a whole page more. So a scene with
+  a new speaker can still keep its pages, and send one short edited scene to a new place.
 - **Should a page that's there for its cue rescue a catch-up that would be refused?** It doesn't. Someone
   whose discarded revision reissued a page that hasn't gone out since is still refused, since the same
   leniency would let swapped arguments undo a revision.
@@ -23,8 +23,7 @@
 9. Stars aside, swapping a catch-up into the held script gives exactly the current one, cues included.
 10. A catch-up for one night gives the same sheets.txt and summary as that night's `revise`.
 11. A printed page has a cue exactly when it opens in mid-speech, and the cue names that speech's speaker.
-12. A page that goes out anyway never pushes other scenes off their pages. Only scenes that change places,
-    and pages that really stay, can make a scene leave its pages.
+12. A page that goes out anyway never pushes other scenes off their pages.
 
 ## Other rules
 - A page holds 55 lines. Action wraps at 60 characters, a name at 38, speech at 35 and a direction at
@@ -43,7 +42,8 @@
 - Where scenes change places and their pages go out anyway, those with more matching paragraphs keep their
   pages, unless another choice keeps more scenes and as much of the pages, or a whole page more. A page that
   goes out just for its cue doesn't count toward that.
-- A heading that moves by itself, or a scene that's numbered again, leaves the text on its pages.
+- A heading that moves by itself, or a scene that's numbered again, leaves the text on its pages, if
+  comparing paragraphs still finds it there.
 - If a name would be stranded in front of an unchanged page, the name and its first words go on one
   page. The second page has then changed, and is reissued.
 - A page whose words another scene repeats, as a flashback does, is looked for in its own scene, near
@@ -81,8 +81,8 @@
 - Spaces and invisible characters at the ends of an issued paragraph aren't part of its text either, and a
   paragraph with nothing else is ignored. A page that stays keeps them in script.lsp and script.txt. But if
   that would now put one inside a paragraph, or leave it outside any, the whole script is stored without them.
-- One exception: if they begin a word that was split over two pages, the word now splits elsewhere, and
-  both pages go out.
+- If such characters begin a word that was split over two pages, the word now splits elsewhere, so both
+  pages go out once.
 - A draft is refused if it has no scenes, text before the first heading, a scene number twice, a name
   with no spoken line, a tab or a control character inside a line, or a name whose directions leave
   no room on the page for the speech.
