@@ -1,13 +1,5 @@
 # Notes
 
-## Open questions
-- **When two scenes change places and both go out anyway, which keeps its pages?** Rule 12 can't hold for
-  both. The one with more matching paragraphs does, unless the other has a whole page more. So a scene with
-  a new speaker can still keep its pages, and send one short edited scene to a new place.
-- **Should a page that's there for its cue rescue a catch-up that would be refused?** It doesn't. Someone
-  whose discarded revision reissued a page that hasn't gone out since is still refused, since the same
-  leniency would let swapped arguments undo a revision.
-
 ## Rules that must always hold
 1. Swapping the issued sheets into the previous script gives exactly the new text.
 2. A page whose contents haven't changed is never reissued or renumbered, whether or not it has a notice.
@@ -41,7 +33,8 @@
   leave their pages. With a new cue, it only keeps its lines if they're still among the text around them.
 - Where scenes change places and their pages go out anyway, those with more matching paragraphs keep their
   pages, unless another choice keeps more scenes and as much of the pages, or a whole page more. A page that
-  goes out just for its cue doesn't count toward that.
+  goes out just for its cue doesn't count toward that. Rule 12 can't hold for both scenes then, so one with
+  a new speaker can keep its pages, and send a short edited scene to a new place.
 - A heading that moves by itself, or a scene that's numbered again, leaves the text on its pages, if
   comparing paragraphs still finds it there.
 - If a name would be stranded in front of an unchanged page, the name and its first words go on one
@@ -124,4 +117,5 @@
   and counted as usual. That comes of a discarded revision, or a rename that was issued before there were cues.
 - A page that was added and emptied on missed nights is in the catch-up, as "add page 1A (now blank)".
 - A catch-up is refused unless the pages with later revisions make the held script's lines and revision
-  numbers into the current one's. A page that's only there for its cue doesn't count toward that.
+  numbers into the current one's. A page that's only there for its cue doesn't count toward that, or swapped
+  arguments could undo a revision.
