@@ -2,7 +2,8 @@
 // stored, so they're worked out from the whole script.
 import ./chains { Place }
 import ./labels { Label }
-import ./script { Page, Piece, Span }
+import ./script { Page, Piece }
+import ./texts { Texts }
 
 const continued = "(CONT'D)"
 
@@ -33,9 +34,9 @@ spec fn cue_of_page(pages: [Page], at: Int) -> [u8]? {
 }
 
 // At this place the page would still have the cue that it has, or still have none.
-pub spec fn keeps_cue(place: Place, pages: [Span], old_words: [Piece], new_words: [Piece]) -> Bool {
-  page = pages.get(place.page) else return false
-  cue_at(old_words, page.start) == cue_at(new_words, place.start)
+pub spec fn keeps_cue(place: Place, texts: Texts) -> Bool {
+  page = texts.pages.get(place.page) else return false
+  cue_at(texts.old_words, page.start) == cue_at(texts.new_words, place.start)
 }
 
 spec fn cue_at(words: [Piece], start: Int) -> [u8]? {
@@ -86,20 +87,15 @@ pub fn Cues.at_word(self, page: Label, words: [Piece], at: Size) -> Text? {
   cue_above(words[at], speaker)
 }
 
-// The places where a page's cue wouldn't change. Each page is given as its span of the old words.
-pub fn unchanged_at(
-  places: [Place],
-  pages: [Span],
-  old_words: [Piece],
-  new_words: [Piece],
-) -> List<Place> {
+// The places where a page's cue wouldn't change.
+pub fn unchanged_at(places: [Place], texts: Texts) -> List<Place> {
   claim every place: Place {
-    result.has(place) == (places.has(place) and keeps_cue(place, pages, old_words, new_words))
+    result.has(place) == (places.has(place) and keeps_cue(place, texts))
   }
 
-  old_cues = cues_at(old_words, places.map(place => pages[place.page].start))
-  new_cues = cues_at(new_words, places.map(place => place.start))
-  places.filter(place => old_cues.get(pages[place.page].start) == new_cues.get(place.start))
+  old_cues = cues_at(texts.old_words, places.map(place => texts.pages[place.page].start))
+  new_cues = cues_at(texts.new_words, places.map(place => place.start))
+  places.filter(place => old_cues.get(texts.pages[place.page].start) == new_cues.get(place.start))
 }
 
 // The cue that a page would have if it opened with each of these words.

@@ -3,8 +3,9 @@
 import ./chains { Place, is_chain }
 import ./cues { Cues, keeps_cue }
 import ./labels { Label }
-import ./script { Page, Piece, Span }
+import ./script { Page, Span }
 import ./sure_places { is_unmistakable }
+import ./texts { Texts }
 import ./wrapping { words_by_page, words_of_lines }
 
 // Whether a sheet has just the cue and the words of the page that it replaces.
@@ -19,7 +20,7 @@ pub fn keeps_most_pages(previous: [Page], pages: [Page]) -> Bool {
 
   (old_words, old_spans) = words_by_page(previous)
   (new_words, new_spans) = words_by_page(pages)
-  is_most(kept_places(previous, pages, new_spans), old_spans, old_words, new_words)
+  is_most(kept_places(previous, pages, new_spans), Texts { pages: old_spans, old_words, new_words })
 }
 
 // The earlier pages that have text and are still there, and where each is among the new words.
@@ -35,19 +36,17 @@ fn kept_places(previous: [Page], pages: [Page], new_spans: [Span]) -> List<Place
   kept
 }
 
-fn is_most(kept: [Place], pages: [Span], old_words: [Piece], new_words: [Piece]) -> Bool {
+fn is_most(kept: [Place], texts: Texts) -> Bool {
   // There's no way to have more pages stay, whether beside these or in place of some of them.
   claim every other: List<Place> {
     if result and is_chain(other, other) and every place in other {
-      kept.has(place)
-        or (is_unmistakable(place, pages, old_words, new_words)
-          and keeps_cue(place, pages, old_words, new_words))
+      kept.has(place) or (is_unmistakable(place, texts) and keeps_cue(place, texts))
     } {
       other.size <= kept.size
     }
   }
 
-  found = sure_places.find(pages, old_words, new_words)
-  places = cues.unchanged_at(found, pages, old_words, new_words) + kept
+  found = sure_places.find(texts)
+  places = cues.unchanged_at(found, texts) + kept
   chains.longest(places, _ => 0).size <= kept.size
 }

@@ -1,3 +1,5 @@
+import ./script { Piece }
+
 // A bar is a page break. Each letter is a word, and a comma is a line break, in one long paragraph.
 fn pages_of(text: Str) -> List<Page> {
   var pages = List<Page>()

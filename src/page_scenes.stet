@@ -1,14 +1,15 @@
 // Says which scene each issued page is in, and where the new text has the scene with that number.
 import ./script { Piece, Span, leading_number }
+import ./texts { Texts }
 
 // A scene, as a span of the old words and a span of the new ones.
 pub data PageScene { before: Span, after: Span }
 
 // The scene in which each page starts. One that's gone from the new text has no words there.
-pub fn find(pages: [Span], old_words: [Piece], new_words: [Piece]) -> List<PageScene> {
-  old_scenes = scene_spans(old_words)
-  new_scenes = Map<Text, Span>.of_pairs(scene_spans(new_words))
-  pages.map(page => {
+pub fn find(texts: Texts) -> List<PageScene> {
+  old_scenes = scene_spans(texts.old_words)
+  new_scenes = Map<Text, Span>.of_pairs(scene_spans(texts.new_words))
+  texts.pages.map(page => {
     at = old_scenes.partition_point(((_, span)) => span.start <= page.start)
     (number, before) = old_scenes[at - 1]
     PageScene { before, after: new_scenes.get(number) else Span { start: 0, end: 0 } }

@@ -5,6 +5,7 @@ import ./labels { Label }
 import ./notices
 import ./paging { height, page_height, paginate, strands_name }
 import ./script { Page, Paragraph, Piece }
+import ./texts { Texts }
 import ./trimming { trimmed_pages }
 import ./unchanged
 import ./wrapping { words_by_page, words_of_lines, words_of_paragraphs, wrap }
@@ -29,7 +30,7 @@ pub fn sheets_for(
   previous = trimmed_pages(copy stored)
   words = words_of_paragraphs(notices.with_notices(previous, draft))
   (old_words, old_spans) = words_by_page(previous)
-  (kept, aligned) = unchanged.find_pages(old_spans, old_words, words)
+  (kept, aligned) = unchanged.find_pages(Texts { pages: old_spans, old_words, new_words: words })
   next_kept = unchanged.next_starts(kept, words.size)
 
   var sheets = Sheets { revision: next_revision(previous), max_height }

@@ -5,6 +5,7 @@ import ./chains { Place }
 import ./page_scenes { scene_spans }
 import ./script { Piece, Span }
 import ./staying { Scene, those_in_order }
+import ./texts { Texts }
 
 const page_weight = 10
 
@@ -12,31 +13,29 @@ const page_weight = 10
 // out, and `recued` those that have all their words under a new cue.
 pub fn realigned(
   take alignment: Alignment,
-  pages: [Span],
-  old_words: [Piece],
-  new_words: [Piece],
+  texts: Texts,
   staying: [Place],
   recued: Set<Size>,
 ) -> Alignment {
-  new_spans = Map<Text, Span>.of_pairs(scenes_with_headings(new_words))
+  new_spans = Map<Text, Span>.of_pairs(scenes_with_headings(texts.new_words))
   var matched = List<Scene>(), others = List<(Text, Span, Scene)>(), weights = Map<Size, Int>()
-  for (number, span) in scenes_with_headings(old_words) {
+  for (number, span) in scenes_with_headings(texts.old_words) {
     scene = Scene { before: span.start, after: new_spans.get(number)?.start else continue }
-    if not fits_among(scene, pages, staying) { continue }
+    if not fits_among(scene, texts.pages, staying) { continue }
 
-    weights[scene.before] = weight(span, pages, recued)
+    weights[scene.before] = weight(span, texts.pages, recued)
     if alignment.has(scene) { matched.push(scene) } else { others.push((number, span, scene)) }
   }
 
   if others.is_empty() and recued.is_empty() { return alignment }
-  closer = Alignment.by_scenes(old_words, new_words, those_in_order(matched))
+  closer = Alignment.by_scenes(texts.old_words, texts.new_words, those_in_order(matched))
   pushed = others.filter_map(((number, span, scene)) => {
     if closer.has(scene) or closer.carries_off(number, span) { scene } else { none }
   })
 
   anchors = chosen(matched + pushed, weights)
   if anchors.all(scene => closer.has(scene)) { return closer }
-  Alignment.by_scenes(old_words, new_words, anchors)
+  Alignment.by_scenes(texts.old_words, texts.new_words, anchors)
 }
 
 fn scenes_with_headings(words: [Piece]) -> List<(Text, Span)> {

@@ -6,6 +6,7 @@ import ./cues
 import ./page_scenes { scene_spans }
 import ./script { Page, Paragraph, Span, comes_before, paragraphs_of, scene_numbers, scenes_of }
 import ./sure_places
+import ./texts { Texts }
 import ./wrapping { words_by_page, words_of_paragraphs }
 
 // A scene's position in the issued text and in the new one, counting scenes or words.
@@ -66,22 +67,23 @@ fn pages_to_keep(previous: [Page], text: [Paragraph], surviving: Set<Text>) -> S
   }))
 
   new_words = words_of_paragraphs(text)
+  texts = Texts { pages: spans, old_words, new_words }
 
   // A page whose words have turned up in another scene says nothing about its own. A new heading or
   // a lost one only splits or joins scenes, so it doesn't make another.
   old_scenes = scene_spans(old_words).filter(((number, _)) => surviving.has(number))
   new_scenes = scene_spans(new_words).filter(((number, _)) => surviving.has(number))
-  places = sure_places.find(spans, old_words, new_words).filter(place => {
+  places = sure_places.find(texts).filter(place => {
     start = spans[place.page].start
     first =
       old_words[start..].find_where(word => word.kind is not :omitted) else panic("it has text")
     number_at(old_scenes, start + first) == number_at(new_scenes, place.start + first)
   })
 
-  same_cue = cues.unchanged_at(places, spans, old_words, new_words)
+  same_cue = cues.unchanged_at(places, texts)
 
   // A stock reply of a scene that was cut can match by chance, so it doesn't win a tie.
-  homes = page_scenes.find(spans, old_words, new_words)
+  homes = page_scenes.find(texts)
   chain = chains.longest(same_cue, place => if homes[place.page].after.size() > 0 { 0 } else { 1 })
   Set<Size>.of(chain.map(place => place.page))
 }

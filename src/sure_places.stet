@@ -4,19 +4,15 @@ import ./chains { Place }
 import ./concordance { Concordance, has_page_at }
 import ./page_scenes { PageScene }
 import ./script { Piece, Span }
+import ./texts { Texts }
 
 // The new text has this page's words at this place, and the old text had them only on this page.
 // If a flashback has them too, it's enough that this holds within the page's own scene.
-pub spec fn is_unmistakable(
-  place: Place,
-  pages: [Span],
-  old_words: [Piece],
-  new_words: [Piece],
-) -> Bool {
-  page = pages.get(place.page) else return false
-  scene = page_scenes.find(pages, old_words, new_words).get(place.page) else return false
+pub spec fn is_unmistakable(place: Place, texts: Texts) -> Bool {
+  page = texts.pages.get(place.page) else return false
+  scene = page_scenes.find(texts).get(place.page) else return false
   place.end == place.start + (page.end - page.start)
-    and is_unmistakable_start(place.start, page, scene, old_words, new_words)
+    and is_unmistakable_start(place.start, page, scene, texts.old_words, texts.new_words)
 }
 
 spec fn is_unmistakable_start(
@@ -40,33 +36,31 @@ spec fn is_unmistakable_start(
     and (is_once_in_script or (is_once_in_scene and scene.after.has(start)))
 }
 
-// Each page is given as its span of the old words. One whose words came twice in its scene is sure
-// where it still joins on to a sure neighbor, or to its end of the script.
-pub fn find(pages: [Span], old_words: [Piece], new_words: [Piece]) -> List<Place> {
+// A page whose words came twice in its scene is sure where it still joins on to a sure neighbor, or
+// to its end of the script.
+pub fn find(texts: Texts) -> List<Place> {
   claim every place: Place {
-    if is_unmistakable(place, pages, old_words, new_words) { result.has(place) }
+    if is_unmistakable(place, texts) { result.has(place) }
   }
 
-  known = unmistakable_places(pages, old_words, new_words)
-  joined_places(pages, old_words, new_words, known) + known.flat_map(places => places)
+  known = unmistakable_places(texts)
+  joined_places(texts, known) + known.flat_map(places => places)
 }
 
 // The places of each page.
-fn unmistakable_places(pages: [Span], old_words: [Piece], new_words: [Piece]) -> List<List<Place>> {
-  claim result.size == pages.size
+fn unmistakable_places(texts: Texts) -> List<List<Place>> {
+  claim result.size == texts.pages.size
   claim every place: Place {
-    if is_unmistakable(place, pages, old_words, new_words) { result[place.page].has(place) }
+    if is_unmistakable(place, texts) { result[place.page].has(place) }
   }
 
-  old_text = Concordance(old_words)
-  new_text = Concordance(new_words)
-  scenes = page_scenes.find(pages, old_words, new_words)
+  old_text = Concordance(texts.old_words)
+  new_text = Concordance(texts.new_words)
+  scenes = page_scenes.find(texts)
   var known = List<List<Place>>()
-  for index, page in pages {
+  for index, page in texts.pages {
     invariant every place: Place {
-      if place.page < index and is_unmistakable(place, pages, old_words, new_words) {
-        known[place.page].has(place)
-      }
+      if place.page < index and is_unmistakable(place, texts) { known[place.page].has(place) }
     }
 
     size = page.end - page.start
@@ -98,25 +92,20 @@ fn unmistakable_starts(
 }
 
 // Follows the script from each known place, in both directions, for as long as it still matches.
-fn joined_places(
-  pages: [Span],
-  old_words: [Piece],
-  new_words: [Piece],
-  known: [List<Place>],
-) -> List<Place> {
+fn joined_places(texts: Texts, known: [List<Place>]) -> List<Place> {
   var joined = List<Place>()
   for is_forward in [true, false] {
     // Where the neighbor that was looked at last has its edge toward this page.
-    var edges: List<Size> = [if is_forward { 0 } else { new_words.size }]
-    for step in 0..pages.size {
-      index = if is_forward { step } else { pages.size - 1 - step }
-      words = old_words[pages[index].start..pages[index].end]
+    var edges: List<Size> = [if is_forward { 0 } else { texts.new_words.size }]
+    for step in 0..texts.pages.size {
+      index = if is_forward { step } else { texts.pages.size - 1 - step }
+      words = texts.old_words[texts.pages[index].start..texts.pages[index].end]
       if words.is_empty() { continue }
 
       var places = copy known[index]
       for edge in edges {
         start = if is_forward { edge } else { edge - words.size }
-        if has_page_at(new_words, words, start) {
+        if has_page_at(texts.new_words, words, start) {
           place = Place { page: index, start, end: start + words.size }
           if not known[index].has(place) {
             places.push(place)

@@ -12,7 +12,8 @@ fn starts(before: Str, after: Str) -> Text {
     pages.push(Span { start: pages.last()?.end else 0, end: text.words().count() })
   }
 
-  found = find(pages, words(text), words(after))
+  (old_words, new_words) = (words(text), words(after))
+  found = find(Texts { pages, old_words, new_words })
   List
     .filled_by(pages.size, page => {
       all = Set.of(found.filter(place => place.page == page).map(place => place.start)).keys()

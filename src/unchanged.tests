@@ -1,4 +1,5 @@
 import ./draft
+import ./script { Piece }
 import ./wrapping { words_of_paragraphs }
 
 fn words(text: Str) -> List<Piece> { words_of_paragraphs(draft.parse(text)) }
@@ -11,7 +12,8 @@ fn starts(before: Str, after: Str) -> Text {
     pages.push(Span { start: pages.last()?.end else 0, end: words(text).size })
   }
 
-  found = find_pages(pages, words(text), words(after)).0
+  (old_words, new_words) = (words(text), words(after))
+  found = find_pages(Texts { pages, old_words, new_words }).0
   found.map(place => if place is some(span) { "{span.start}" } else { "-" }).join(" ")
 }
 
