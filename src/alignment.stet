@@ -5,7 +5,12 @@
 import diff
 import ./paging { strands_name }
 import ./script { Piece, Span, leading_number }
-import ./staying { Scene }
+
+// A scene's heading, by its position among the old words and among the new ones.
+pub data Heading { before: Size, after: Size }
+
+// A passage that's in both texts, by its position among the passages of each.
+data Match { before: Size, after: Size }
 
 pub type Alignment {
   passages: List<Passage>,
@@ -29,22 +34,26 @@ pub fn Alignment.new(old_words: [Piece], new_words: [Piece]) -> Alignment {
 // Holds these headings together, given where they are among the words, and compares the text
 // between them. That's narrow enough to leave out the names, so a speech is still found after a
 // rename.
-pub fn Alignment.by_scenes(old_words: [Piece], new_words: [Piece], anchors: [Scene]) -> Alignment {
+pub fn Alignment.by_scenes(
+  old_words: [Piece],
+  new_words: [Piece],
+  anchors: [Heading],
+) -> Alignment {
   lined_up(old_words, new_words, anchors)
 }
 
-fn lined_up(old_words: [Piece], new_words: [Piece], anchors: [Scene]?) -> Alignment {
+fn lined_up(old_words: [Piece], new_words: [Piece], anchors: [Heading]?) -> Alignment {
   old_starts = passage_starts(old_words)
   new_starts = passage_starts(new_words)
   old_keys = keys(old_words, old_starts, has_names: anchors is none)
   new_keys = keys(new_words, new_starts, has_names: anchors is none)
-  held = (anchors else []).map(scene => Scene {
-    before: old_starts.partition_point(start => start < scene.before),
-    after: new_starts.partition_point(start => start < scene.after),
+  fixed = (anchors else []).map(heading => Match {
+    before: old_starts.partition_point(start => start < heading.before),
+    after: new_starts.partition_point(start => start < heading.after),
   })
 
   var passages = List<Passage>(), left = Set<Text>(), arrived = Set<Text>(), replaced = Set<Text>()
-  for (before, after) in counterparts(old_keys, new_keys, held) {
+  for (before, after) in counterparts(old_keys, new_keys, fixed) {
     old_numbers = numbers(old_keys[before.start..before.end])
     new_numbers = numbers(new_keys[after.start..after.end])
     if before.size() > after.size() + 1 { left.extend(old_numbers) }
@@ -118,10 +127,10 @@ fn numbers(passage_keys: [List<Piece>]) -> List<Text> {
 fn counterparts(
   old_keys: [List<Piece>],
   new_keys: [List<Piece>],
-  held: [Scene],
+  fixed: [Match],
 ) -> List<(Span, Span)> {
   var pairs = List<(Span, Span)>(), old_done: Size = 0, new_done: Size = 0
-  for (before, after) in matches_between(held, old_keys, new_keys) {
+  for (before, after) in matches_between(fixed, old_keys, new_keys) {
     pairs.push((Span { start: old_done, end: before }, Span { start: new_done, end: after }))
     old_done = before + 1
     new_done = after + 1
@@ -134,14 +143,14 @@ fn counterparts(
   pairs
 }
 
-// The held passages, and the matches in each stretch between them.
+// The fixed passages, and the matches in each stretch between them.
 fn matches_between(
-  held: [Scene],
+  fixed: [Match],
   old_keys: [List<Piece>],
   new_keys: [List<Piece>],
 ) -> List<(Size, Size)> {
   var pairs = List<(Size, Size)>(), old_done: Size = 0, new_done: Size = 0
-  for next in held + [Scene { before: old_keys.size, after: new_keys.size }] {
+  for next in fixed + [Match { before: old_keys.size, after: new_keys.size }] {
     for (before, after) in matches(
       old_keys[old_done..next.before],
       new_keys[new_done..next.after],
@@ -202,7 +211,7 @@ pub fn Alignment.page_break(self, old_at: Size) -> Size {
 pub fn Alignment.reach(self, old_at: Size) -> Span { @passage_at(old_at).rewrite }
 
 // Whether a heading is expected just where it is, given its position among the words.
-pub fn Alignment.has(self, heading: Scene) -> Bool { @expected(heading.before) == heading.after }
+pub fn Alignment.has(self, heading: Heading) -> Bool { @expected(heading.before) == heading.after }
 
 // Whether a scene whose heading wasn't matched would be moved, given its number and its old words.
 // It wouldn't if its text is where it was and just the heading has gone, as when it's renumbered.

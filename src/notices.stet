@@ -2,7 +2,7 @@
 import ./script {
   Page, Paragraph, comes_before, leading_number, paragraphs_of, scene_numbers, scenes_of,
 }
-import ./staying { Scene }
+import ./staying { Survivor }
 
 // The draft, with a notice for each scene of the issued script that it leaves out.
 pub fn with_notices(previous: [Page], draft: [Paragraph]) -> List<Paragraph> {
@@ -18,7 +18,7 @@ pub fn with_notices(previous: [Page], draft: [Paragraph]) -> List<Paragraph> {
 
   // A notice keeps its place among the scenes that stay.
   var text = List<Paragraph>(), old_done: Size = 0, new_done: Size = 0
-  end = Scene { before: old_scenes.size, after: new_scenes.size }
+  end = Survivor { before: old_scenes.size, after: new_scenes.size }
   for next in kept.scenes + [end] {
     var waiting = Deque<Size>()
     for cut in old_done..next.before {

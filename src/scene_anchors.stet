@@ -1,10 +1,10 @@
 // Keeps each scene on its own pages, among the pages that go out anyway. Comparing paragraphs isn't
 // enough, since a few that have moved can outweigh scenes in which every paragraph has changed.
-import ./alignment { Alignment }
+import ./alignment { Alignment, Heading }
 import ./chains { Place }
+import ./ordering { those_in_order }
 import ./page_scenes { scene_spans }
 import ./script { Piece, Span }
-import ./staying { Scene, those_in_order }
 import ./texts { Texts }
 
 const page_weight = 10
@@ -18,17 +18,17 @@ pub fn realigned(
   recued: Set<Size>,
 ) -> Alignment {
   new_spans = Map<Text, Span>.of_pairs(scenes_with_headings(texts.new_words))
-  var matched = List<Scene>(), others = List<(Text, Span, Scene)>(), weights = Map<Size, Int>()
+  var matched = List<Heading>(), others = List<(Text, Span, Heading)>(), weights = Map<Size, Int>()
   for (number, span) in scenes_with_headings(texts.old_words) {
-    scene = Scene { before: span.start, after: new_spans.get(number)?.start else continue }
-    if not fits_among(scene, texts.pages, staying) { continue }
+    scene = Heading { before: span.start, after: new_spans.get(number)?.start else continue }
+    if not is_among_same_pages(scene, texts.pages, staying) { continue }
 
     weights[scene.before] = weight(span, texts.pages, recued)
     if alignment.has(scene) { matched.push(scene) } else { others.push((number, span, scene)) }
   }
 
   if others.is_empty() and recued.is_empty() { return alignment }
-  closer = Alignment.by_scenes(texts.old_words, texts.new_words, those_in_order(matched))
+  closer = Alignment.by_scenes(texts.old_words, texts.new_words, in_order(matched))
   pushed = others.filter_map(((number, span, scene)) => {
     if closer.has(scene) or closer.carries_off(number, span) { scene } else { none }
   })
@@ -44,8 +44,8 @@ fn scenes_with_headings(words: [Piece]) -> List<(Text, Span)> {
 
 // Where scenes have changed places, some have to leave their pages. The earlier candidate wins,
 // unless the heaviest choice keeps more scenes, or at least a page more.
-fn chosen(candidates: [Scene], weights: Map<Size, Int>) -> List<Scene> {
-  likely = those_in_order(candidates)
+fn chosen(candidates: [Heading], weights: Map<Size, Int>) -> List<Heading> {
+  likely = in_order(candidates)
   if likely.size == candidates.size { return likely }
 
   // Each scene gets as many places in a row as its weight, so the longest chain is the heaviest.
@@ -58,13 +58,17 @@ fn chosen(candidates: [Scene], weights: Map<Size, Int>) -> List<Scene> {
   chain = chains.longest(places, _ => 0)
   heaviest = chain
     .filter(place => place.page % room == 0)
-    .map(place => Scene { before: place.page / room, after: place.start / room })
+    .map(place => Heading { before: place.page / room, after: place.start / room })
   gain = chain.size - likely.sum(scene => weights[scene.before])
   if heaviest.size > likely.size or gain >= page_weight { heaviest } else { likely }
 }
 
+fn in_order(candidates: [Heading]) -> List<Heading> {
+  those_in_order(candidates, heading => (heading.before, heading.after))
+}
+
 // Whether a heading is still between the same pages that stay, or on the same one.
-fn fits_among(scene: Scene, pages: [Span], staying: [Place]) -> Bool {
+fn is_among_same_pages(scene: Heading, pages: [Span], staying: [Place]) -> Bool {
   staying.partition_point(place => pages[place.page].end <= scene.before)
       == staying.partition_point(place => place.end <= scene.after)
     and staying.partition_point(place => pages[place.page].start <= scene.before)

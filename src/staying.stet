@@ -3,17 +3,18 @@
 import diff
 import ./chains
 import ./cues
+import ./ordering { those_in_order }
 import ./page_scenes { scene_spans }
 import ./script { Page, Paragraph, Span, comes_before, paragraphs_of, scene_numbers, scenes_of }
 import ./sure_places
 import ./texts { Texts }
 import ./wrapping { words_by_page, words_of_paragraphs }
 
-// A scene's position in the issued text and in the new one, counting scenes or words.
-pub data Scene { before: Size, after: Size }
+// A scene that's in both texts, by its position among the scenes of each.
+pub data Survivor { before: Size, after: Size }
 
 pub data Staying {
-  scenes: List<Scene>,  // in order. Any other that's in both texts has changed places with one.
+  scenes: List<Survivor>,  // in order. Any other that's in both texts has changed places with one.
   pages: Set<Size> = Set(),  // those that the scenes were chosen to keep, if there was a choice
 }
 
@@ -21,43 +22,34 @@ pub data Staying {
 pub fn find(previous: [Page], old_numbers: [Text], draft: [Paragraph]) -> Staying {
   new_numbers = scene_numbers(draft)
   surviving = surviving_scenes(old_numbers, new_numbers)
-  in_order = those_in_order(surviving)
+  unmoved = in_order(surviving)
   has_notices = surviving.size < old_numbers.size
-  if in_order.size == surviving.size or not has_notices { return Staying { scenes: in_order } }
+  if unmoved.size == surviving.size or not has_notices { return Staying { scenes: unmoved } }
 
-  var matched = List<Scene>()
+  var matched = List<Survivor>()
   for change in diff.items(old_numbers, new_numbers) {
-    if change is :same(before, after) { matched.push(Scene { before, after }) }
+    if change is :same(before, after) { matched.push(Survivor { before, after }) }
   }
 
   text = with_notices_in_tow(previous, old_numbers, draft)
   pages = pages_to_keep(previous, text, Set.of(surviving.map(scene => old_numbers[scene.before])))
   anchored = scenes_on(pages, previous)
   preferred = surviving.filter(scene => anchored.has(scene.before))
-  Staying { scenes: those_in_order(preferred + matched + surviving), pages }
+  Staying { scenes: in_order(preferred + matched + surviving), pages }
 }
 
-fn surviving_scenes(old_numbers: [Text], new_numbers: [Text]) -> List<Scene> {
-  var places = Map<Text, Size>(), surviving = List<Scene>()
+fn surviving_scenes(old_numbers: [Text], new_numbers: [Text]) -> List<Survivor> {
+  var places = Map<Text, Size>(), surviving = List<Survivor>()
   for after, number in new_numbers { places[number] = after }
   for before, number in old_numbers {
-    if places.get(number) is some(after) { surviving.push(Scene { before, after }) }
+    if places.get(number) is some(after) { surviving.push(Survivor { before, after }) }
   }
 
   surviving
 }
 
-// Takes each scene that's in order with those that were taken before it.
-pub fn those_in_order(candidates: [Scene]) -> List<Scene> {
-  var taken = List<Scene>()
-  for scene in candidates {
-    at = taken.partition_point(other => other.before < scene.before)
-    if at > 0 and taken[at - 1].after >= scene.after { continue }
-    if at < taken.size and taken[at].after <= scene.after { continue }
-    taken.insert(at, scene)
-  }
-
-  taken
+fn in_order(candidates: [Survivor]) -> List<Survivor> {
+  those_in_order(candidates, scene => (scene.before, scene.after))
 }
 
 // The positions of as many pages as can stay in this text, cue and all.
