@@ -9,7 +9,7 @@ fn moved_break(before: Str, word: Str, after: Str) -> Text {
   old_at = old_words.find_where(each_word => each_word.printed() == word) else panic("no such word")
 
   var shown = new_words.map(each_word => copy each_word.printed())
-  shown.insert(Alignment(old_words, new_words).page_break(old_at), "|")
+  shown.insert(Alignment.of_words(old_words, new_words).page_break(old_at), "|")
   shown.join(" ")
 }
 
@@ -36,5 +36,5 @@ test "a notice takes its heading's place" {
   old_words = words_of_paragraphs(draft.parse("#1\na\nb\nc\n#2 EV\nd"))
   notice = Paragraph { kind: :omitted, text: "2 OMITTED" }
   new_words = words_of_paragraphs(draft.parse("#1") + [notice])
-  expect Alignment(old_words, new_words).page_break(4) == 1
+  expect Alignment.of_words(old_words, new_words).page_break(4) == 1
 }

@@ -1,9 +1,10 @@
 // Keeps each scene on its own pages, among the pages that go out anyway. Comparing paragraphs isn't
 // enough, since a few that have moved can outweigh scenes in which every paragraph has changed.
-import ./alignment { Alignment, Heading }
+import ./alignment { Alignment }
 import ./chains { Place }
 import ./ordering { those_in_order }
 import ./page_scenes { scene_spans }
+import ./passages { Counterparts, Heading, Passages }
 import ./script { Piece, Span }
 import ./texts { Texts }
 
@@ -24,18 +25,59 @@ pub fn realigned(
     if not is_among_same_pages(scene, texts.pages, staying) { continue }
 
     weights[scene.before] = weight(span, texts.pages, recued)
-    if alignment.has(scene) { matched.push(scene) } else { others.push((number, span, scene)) }
+    if is_expected(scene, alignment) {
+      matched.push(scene)
+    } else {
+      others.push((number, span, scene))
+    }
   }
 
   if others.is_empty() and recued.is_empty() { return alignment }
-  closer = Alignment.by_scenes(texts.old_words, texts.new_words, in_order(matched))
+
+  // The text between two anchors is short enough to compare without its names.
+  issued = Passages.of(texts.old_words).without_names()
+  revised = Passages.of(texts.new_words).without_names()
+  pairs = passages.paired(issued, revised, in_order(matched))
+  closer = Alignment(issued, revised, pairs)
+  loose = LooseHeadings(issued, revised, pairs)
   pushed = others.filter_map(((number, span, scene)) => {
-    if closer.has(scene) or closer.carries_off(number, span) { scene } else { none }
+    if is_expected(scene, closer) or loose.takes_text(number, span, closer) { scene } else { none }
   })
 
   anchors = chosen(matched + pushed, weights)
-  if anchors.all(scene => closer.has(scene)) { return closer }
-  Alignment.by_scenes(texts.old_words, texts.new_words, anchors)
+  if anchors.all(scene => is_expected(scene, closer)) { return closer }
+  Alignment(issued, revised, passages.paired(issued, revised, anchors))
+}
+
+fn is_expected(heading: Heading, alignment: Alignment) -> Bool {
+  alignment.expected(heading.before) == heading.after
+}
+
+// What became of the headings that weren't paired with themselves, by their scenes' numbers.
+type LooseHeadings {
+  carried: Set<Text>,   // These moved, and took other passages along.
+  replaced: Set<Text>,  // These have another heading in their place, in either text.
+}
+
+fn LooseHeadings.new(issued: Passages, revised: Passages, pairs: [Counterparts]) -> LooseHeadings {
+  var left = Set<Text>(), arrived = Set<Text>(), replaced = Set<Text>()
+  for pair in pairs {
+    old_numbers = issued.scene_numbers(pair.before)
+    new_numbers = revised.scene_numbers(pair.after)
+    if pair.before.size() > pair.after.size() + 1 { left.extend(old_numbers) }
+    if pair.after.size() > pair.before.size() + 1 { arrived.extend(new_numbers) }
+    if not (old_numbers.is_empty() or new_numbers.is_empty()) {
+      replaced.extend(old_numbers + new_numbers)
+    }
+  }
+
+  LooseHeadings { carried: left.intersection(arrived), replaced }
+}
+
+// Whether a scene's text has gone along with its heading, given its number and its old words. It
+// hasn't if the text is where it was and just the heading has gone, as when it's renumbered.
+fn LooseHeadings.takes_text(self, number: Str, words: Span, alignment: Alignment) -> Bool {
+  @carried.has(number) or not (@replaced.has(number) or alignment.matches_any(words))
 }
 
 fn scenes_with_headings(words: [Piece]) -> List<(Text, Span)> {

@@ -12,7 +12,7 @@ import ./texts { Texts }
 // its words have changed, it's blank, or it has to give way to pages that it has changed places
 // with. The places are in order and don't overlap. The alignment says where the rest has gone.
 pub fn find_pages(texts: Texts) -> (List<Span?>, Alignment) {
-  alignment = Alignment(texts.old_words, texts.new_words)
+  alignment = Alignment.of_words(texts.old_words, texts.new_words)
 
   // A page with just a stock reply could match far away by chance, and drive the text between
   // there and here off its own pages. So it's only looked for close by, unless it's sure.
