@@ -1,7 +1,10 @@
 // Works out how many pages can stay, given the places where each one's words are in a new text.
+import ./script { Span }
 
 // An issued page, by its position in the script, and the span of the new words that it could keep.
 pub data Place { page: Size, start: Size, end: Size } where start < end
+
+pub fn Place.span(self) -> Span { Span { start: @start, end: @end } }
 
 // Two pages can both stay only if the text has them in their old order, and they share no word.
 pub fn Place.precedes(self, next: Place) -> Bool { @page < next.page and @end <= next.start }

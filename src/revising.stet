@@ -1,13 +1,14 @@
 // Fits a new draft onto a locked script's pages, and proposes the sheets to issue.
+import ./close_places { next_starts }
 import ./cues { Cues }
 import ./issue { swap_in }
+import ./keeping
 import ./labels { Label }
 import ./notices
 import ./paging { height, page_height, paginate, strands_name }
 import ./script { Page, Paragraph, Piece }
 import ./texts { Texts }
 import ./trimming { trimmed_pages }
-import ./unchanged
 import ./wrapping { words_by_page, words_of_lines, words_of_paragraphs, wrap }
 
 // The sheets so far, and the pages of text that are still waiting for a number.
@@ -30,28 +31,28 @@ pub fn sheets_for(
   previous = trimmed_pages(copy stored)
   words = words_of_paragraphs(notices.with_notices(previous, draft))
   (old_words, old_spans) = words_by_page(previous)
-  (kept, aligned) = unchanged.find_pages(Texts { pages: old_spans, old_words, new_words: words })
-  next_kept = unchanged.next_starts(kept, words.size)
+  plan = keeping.plan(Texts { pages: old_spans, old_words, new_words: words })
+  next_intact = next_starts(plan.intact, words.size)
 
   var sheets = Sheets { revision: next_revision(previous), max_height }
   var last = Label { number: 0 }  // Text in front of page 1 goes on 0A.
   var done: Size = 0
   for index, page in previous {
-    if kept[index] is some(span) {
+    if plan.intact[index] is some(span) {
       sheets.queue(wrap(words[done..span.start]))
       sheets.add_lettered_pages(last, page.label)
       done = span.end
     } else {
       // A page that has changed takes the text up to where the next page now starts.
-      is_last_to_change = index + 1 == previous.size or kept[index + 1] is not none
+      is_last_to_change = index + 1 == previous.size or plan.intact[index + 1] is not none
       wanted = if is_last_to_change {
-        next_kept[index]
+        next_intact[index]
       } else {
-        aligned.page_break(old_spans[index].end)
+        plan.alignment.page_break(old_spans[index].end)
       }
 
-      var end = allowed_break(words, done, min(wanted, next_kept[index]))
-      if end < next_kept[index] and parted_heading(words, done, end) is some(heading) {
+      var end = allowed_break(words, done, min(wanted, next_intact[index]))
+      if end < next_intact[index] and parted_heading(words, done, end) is some(heading) {
         // The heading goes with its scene, unless it's all that its own page has left.
         is_alone = heading == done and sheets.waiting.is_empty()
         if not (is_alone and (page.lines.first()?.opens_scene() else false)) { end = heading }

@@ -17,17 +17,17 @@ const whole_page = 10
 data Candidate { number: Text, old_words: Span, heading: Heading, weight: Size }
 
 // Mends an alignment that would push scenes off their pages. `staying` is the pages that don't go
-// out, and `recued` those that have all their words under a new cue.
+// out, and `with_new_cue` those whose words are all there, but only under another cue.
 pub fn realigned(
   take alignment: Alignment,
   texts: Texts,
   staying: [Place],
-  recued: Set<Size>,
+  with_new_cue: Set<Size>,
 ) -> Alignment {
-  scenes = candidates(texts, staying, recued)
+  scenes = candidates(texts, staying, with_new_cue)
   matched = scenes.filter(scene => is_expected(scene.heading, alignment))
   others = scenes.filter(scene => not is_expected(scene.heading, alignment))
-  if others.is_empty() and recued.is_empty() { return alignment }
+  if others.is_empty() and with_new_cue.is_empty() { return alignment }
 
   // First the headings that did match are anchored. The text between two anchors is short enough to
   // compare without its names, which finds a speech after a rename.
@@ -47,12 +47,17 @@ pub fn realigned(
   Alignment(issued, revised, passages.paired(issued, revised, anchors))
 }
 
-fn candidates(texts: Texts, staying: [Place], recued: Set<Size>) -> List<Candidate> {
+fn candidates(texts: Texts, staying: [Place], with_new_cue: Set<Size>) -> List<Candidate> {
   new_spans = Map<Text, Span>.of_pairs(scenes_with_headings(texts.new_words))
   scenes_with_headings(texts.old_words).filter_map(((number, old_words)) => {
     heading = Heading { before: old_words.start, after: (try new_spans.get(number)).start }
     if not is_among_same_pages(heading, texts.pages, staying) { return none }
-    Candidate { number, old_words, heading, weight: weight_of(old_words, texts.pages, recued) }
+    Candidate {
+      number,
+      old_words,
+      heading,
+      weight: weight_of(old_words, texts.pages, with_new_cue),
+    }
   })
 }
 
@@ -70,12 +75,12 @@ fn is_among_same_pages(heading: Heading, pages: [Span], staying: [Place]) -> Boo
 
 // Even the shortest scene weighs something. A page that only has a new cue doesn't count, or it
 // could push other scenes off theirs.
-fn weight_of(scene: Span, pages: [Span], recued: Set<Size>) -> Size {
+fn weight_of(scene: Span, pages: [Span], with_new_cue: Set<Size>) -> Size {
   var total = 1
   for index in pages.partition_point(page => page.end <= scene.start)..pages.size {
     page = pages[index]
     if page.start >= scene.end { break }
-    if page.size() == 0 or recued.has(index) { continue }
+    if page.size() == 0 or with_new_cue.has(index) { continue }
     total += whole_page * (min(page.end, scene.end) - max(page.start, scene.start)) / page.size()
   }
 

@@ -13,7 +13,7 @@ fn starts(before: Str, after: Str) -> Text {
   }
 
   (old_words, new_words) = (words(text), words(after))
-  found = find_pages(Texts { pages, old_words, new_words }).0
+  found = plan(Texts { pages, old_words, new_words }).intact
   found.map(place => if place is some(span) { "{span.start}" } else { "-" }).join(" ")
 }
 
