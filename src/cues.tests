@@ -2,7 +2,8 @@ import ./draft
 import ./issue { Issue }
 import ./paging { first_pages }
 import ./pile { Pile }
-import ./revising { sheets_for }
+import ./script { Paragraph }
+import ./shoots { next_issue, shoot }
 
 fn cues_of(pages: [Page]) -> List<Text> {
   cues = Cues.of(pages)
@@ -112,19 +113,16 @@ fn Dialogue.text(self) -> Text {
 }
 
 // Each night's issue of a script that was locked as one long speech.
-fn shoot(nights: [Night], vocabulary: Size) -> List<Issue> {
-  var dialogue = Dialogue { vocabulary }, issues = List<Issue>()
+fn dialogue_shoot(nights: [Night], vocabulary: Size) -> List<Issue> {
+  var dialogue = Dialogue { vocabulary }
   dialogue.apply(:add(0, 12))
-  var pages = locked(dialogue.text())
+  var drafts: List<List<Paragraph>> = [draft.parse(dialogue.text())]
   for edits in nights {
     for change in edits { dialogue.apply(change) }
-    text = draft.parse(dialogue.text())
-    issued = Issue.checked(pages, text, sheets_for(pages, text, 5))
-    pages = issued.pages
-    issues.push(issued)
+    drafts.push(draft.parse(dialogue.text()))
   }
 
-  issues
+  copy shoot(drafts, 5)[1..]
 }
 
 // Turns back from a line to the name above it, as an actor would.
@@ -139,7 +137,7 @@ fn turning_back(pages: [Page], page: Size, line: Size) -> Text? {
 test "the cues in the crew's scripts stay right, whoever the words are given to" (
   nights: [Night; 5],
 ) {
-  issues = shoot(nights, each(1, 3, 10_000))
+  issues = dialogue_shoot(nights, each(1, 3, 10_000))
   first = issues[0].previous
   var binder =
     Map<Label, Text>.of(first, page => (page.label, copy (Cues.of(first).on(page.label) else "-")))
@@ -190,7 +188,7 @@ fn has_new_speaker(pile: Pile, at: Size) -> Bool? {
 test "where no word repeats, a cue is starred just if its speaker has changed" (
   nights: [Night; 4],
 ) {
-  issues = shoot(nights, 10_000)
+  issues = dialogue_shoot(nights, 10_000)
   for night, issued in issues {
     for missed in issues[..=night] {
       pile = Pile.of_missed_nights(missed.previous, issued.pages)
@@ -213,10 +211,10 @@ test "a catch-up leaves every cue right, even for someone who held a discarded r
   discarded: (Speaker, Speaker),
   later: Night,
 ) {
-  held = shoot([shared, [:name(0, discarded.0)]], 10_000)[1].pages
-  real = shoot([shared, [:name(0, discarded.1)], later], 10_000)[2]
+  held = dialogue_shoot([shared, [:name(0, discarded.0)]], 10_000)[1].pages
+  real = dialogue_shoot([shared, [:name(0, discarded.1)], later], 10_000)[2]
   text = draft.parse("#1 GECE") + real.draft[1..]
-  current = Issue.checked(real.pages, text, sheets_for(real.pages, text, 5)).pages
+  current = next_issue(real.pages, text, 5).pages
 
   pile = Pile.of_missed_nights(held, current) catch _ { return }
   latest = held.map(page => page.revision).max() else 0

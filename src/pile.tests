@@ -1,9 +1,10 @@
 import ./draft
 import ./paging { first_pages }
-import ./revising { sheets_for }
 import ./samples { Block }
+import ./script { Paragraph }
+import ./shoots { next_issue, shoot, sketched }
 
-fn one_page(text: Str) -> List<Page> { first_pages(draft.parse(text.replace(" ", "\n"))) }
+fn one_page(text: Str) -> List<Page> { first_pages(sketched(text)) }
 
 // Stars on page 1, each with the paragraphs that it's said to stand in for.
 fn stars_at(lines: [(Size, Str)]) -> Stars {
@@ -148,29 +149,21 @@ fn Writer.apply(edit self, change: Edit) {
 }
 
 // A locked script, and its issue after each night.
-fn shoot(nights: [Night], vocabulary: Size, max_height: Size) -> List<Issue> {
-  var writer = Writer { vocabulary }, issues = List<Issue>()
+fn writers_shoot(nights: [Night], vocabulary: Size, max_height: Size) -> List<Issue> {
+  var writer = Writer { vocabulary }, drafts = List<List<Paragraph>>()
   for edits in nights {
     for change in edits { writer.apply(change) }
-    text = draft.parse("#1\n" + writer.paragraphs.map(words => words.join(" ")).join("\n"))
-    previous = issues.last()?.pages else []
-    sheets = if issues.is_empty() {
-      first_pages(text, max_height)
-    } else {
-      sheets_for(previous, text, max_height)
-    }
-
-    issues.push(Issue.checked(previous, text, sheets))
+    drafts.push(draft.parse("#1\n" + writer.paragraphs.map(words => words.join(" ")).join("\n")))
   }
 
-  issues
+  shoot(drafts, max_height)
 }
 
 test "where no word repeats, the stars are just those that the rules give" (
   nights: [Night; 5],
   max_height: Height,
 ) {
-  for issued in shoot(nights, 10_000, max_height)[1..] {
+  for issued in writers_shoot(nights, 10_000, max_height)[1..] {
     pile = Pile.of_issue(issued)
     expect pile.sheets == issued.sheets
     expect rows_of(pile).map(row => row.is_starred) == expected_stars(pile)
@@ -184,7 +177,7 @@ test "however the words repeat, the unstarred stretches were in the held script,
   vocabulary: Vocabulary,
   max_height: Height,
 ) {
-  for issued in shoot(nights, vocabulary, max_height)[1..] {
+  for issued in writers_shoot(nights, vocabulary, max_height)[1..] {
     expect has_stretches_in_order(Pile.of_issue(issued))
   }
 }
@@ -201,7 +194,7 @@ test "so they were when scenes are cut and speeches move" (
   var text = Block.heading.paragraphs(1)
   for pick in order.first_items(blocks.size) { text.append(left.remove(pick % left.size)) }
 
-  issued = Issue.checked(locked, text, sheets_for(locked, text, max_height))
+  issued = next_issue(locked, text, max_height)
   expect has_stretches_in_order(Pile.of_issue(issued))
 }
 
@@ -209,7 +202,7 @@ test "a catch-up from any night gives the last script, with the stars that the r
   nights: [Night; 5],
   max_height: Height,
 ) {
-  issues = shoot(nights, 10_000, max_height)
+  issues = writers_shoot(nights, 10_000, max_height)
   for at, held in issues {
     pile = Pile.of_missed_nights(held.pages, issues[4].pages)
     expect rows_of(pile).map(row => row.is_starred) == expected_stars(pile)
@@ -226,7 +219,7 @@ test "however the words repeat, a catch-up misses no change, and only goes forwa
   vocabulary: Vocabulary,
   max_height: Height,
 ) {
-  issues = shoot(nights, vocabulary, max_height)
+  issues = writers_shoot(nights, vocabulary, max_height)
   for at in 1..issues.size {
     (first, previous, current) = (issues[0].pages, issues[at].previous, issues[at].pages)
     expect has_stretches_in_order(Pile.of_missed_nights(first, current))

@@ -4,95 +4,75 @@ import ./paged_file
 import ./paging { first_pages }
 import ./pile { Pile }
 import ./samples { Block }
+import ./shoots { last_sheets, next_issue, three_pages }
 
-// Locks the first draft on pages of five lines, which hold three paragraphs, and issues each of the
-// others. Shows the last one's sheets.
-fn last_sheets(drafts: [Str]) -> Text {
-  var pages = first_pages(draft.parse(drafts[0]), 5), sheets = List<Page>()
-  for text in drafts[1..] {
-    sheets = sheets_for(pages, draft.parse(text), 5)
-    pages = Issue.checked(pages, draft.parse(text), sheets).pages
-  }
-
-  sheets
-    .map(page => "{page.label}[{page.lines.map(line => copy line.printed()).join(",")}]")
-    .join(" ")
-}
-
-// The same, for drafts whose paragraphs are single words.
-fn revised(drafts: [Str]) -> Text {
-  texts = drafts.map(text => text.replace(" ", "\n"))
-  last_sheets(texts.map(text => text[..]))
-}
-
-const locked = "#1 a b #2 c d e f g"  // 1[1,a,b] 2[2,c,d] 3[e,f,g]
-
-test "the same draft issues nothing" { expect revised([locked, locked]) == "" }
+test "the same draft issues nothing" { expect last_sheets([three_pages, three_pages]) == "" }
 
 test "an edit reissues only its own page" {
-  expect revised([locked, "#1 a b #2 x d e f g"]) == "2[2,x,d]"
-  expect revised([locked, "#1 a b #2 d e f g"]) == "2[2,d]"
+  expect last_sheets([three_pages, "#1 a b #2 x d e f g"]) == "2[2,x,d]"
+  expect last_sheets([three_pages, "#1 a b #2 d e f g"]) == "2[2,d]"
 }
 
 test "what doesn't fit goes on lettered pages" {
-  expect revised([locked, "#1 a b #2 w x y z c d e f g"]) == "2[2,w,x] 2A[y,z,c] 2B[d]"
+  expect last_sheets([three_pages, "#1 a b #2 w x y z c d e f g"]) == "2[2,w,x] 2A[y,z,c] 2B[d]"
 }
 
 test "text that's added between two pages reissues neither" {
-  expect revised([locked, "#1 a b x #2 c d e f g"]) == "1A[x]"
-  expect revised([locked, "#0 x {locked} y"]) == "0A[0,x] 3A[y]"
+  expect last_sheets([three_pages, "#1 a b x #2 c d e f g"]) == "1A[x]"
+  expect last_sheets([three_pages, "#0 x {three_pages} y"]) == "0A[0,x] 3A[y]"
 }
 
 test "lettered pages are locked too" {
   second = "#1 a b #2 c d w x y z e f g"
-  expect revised([locked, second]) == "2A[w,x,y] 2B[z]"
-  expect revised([locked, second, "#1 a b #2 c d p w x y q z r e f g"]) == "2aA[p] 2AA[q] 2C[r]"
+  expect last_sheets([three_pages, second]) == "2A[w,x,y] 2B[z]"
+  expect last_sheets([three_pages, second, "#1 a b #2 c d p w x y q z r e f g"])
+    == "2aA[p] 2AA[q] 2C[r]"
 }
 
 test "text stays on its page when the pages around it change too" {
-  expect revised([locked, "#1 b #2 c x e g"]) == "1[1,b] 2[2,c,x] 3[e,g]"
-  expect revised([locked, "#1 p q #2 r s t u v"]) == "1[1,p,q] 2[2,r,s] 3[t,u,v]"
+  expect last_sheets([three_pages, "#1 b #2 c x e g"]) == "1[1,b] 2[2,c,x] 3[e,g]"
+  expect last_sheets([three_pages, "#1 p q #2 r s t u v"]) == "1[1,p,q] 2[2,r,s] 3[t,u,v]"
 }
 
 test "an overflow goes on the next page, if that has changed and has room" {
-  expect revised([locked, "#1 a b #2 x c d e g"]) == "2[2,x,c] 3[d,e,g]"
+  expect last_sheets([three_pages, "#1 a b #2 x c d e g"]) == "2[2,x,c] 3[d,e,g]"
 }
 
 test "but only if all of that page's own text fits too" {
-  expect revised([locked, "#1 a b #2 x c d e y f g"]) == "2[2,x,c] 2A[d] 3[e,y,f] 3A[g]"
+  expect last_sheets([three_pages, "#1 a b #2 x c d e y f g"]) == "2[2,x,c] 2A[d] 3[e,y,f] 3A[g]"
 }
 
 test "a heading isn't left at the foot of a page when the next one goes out too" {
-  expect revised(["#1 a b c d", "#1 x #2 y d"]) == "1[1,x] 2[2,y,d]"
+  expect last_sheets(["#1 a b c d", "#1 x #2 y d"]) == "1[1,x] 2[2,y,d]"
 }
 
 test "a cut scene leaves a notice and blank pages, which go out once" {
-  expect revised([locked, "#1 a b"]) == "2[2 OMITTED] 3[]"
-  expect revised([locked, "#1 a b", "#1 a x"]) == "1[1,a,x]"
+  expect last_sheets([three_pages, "#1 a b"]) == "2[2 OMITTED] 3[]"
+  expect last_sheets([three_pages, "#1 a b", "#1 a x"]) == "1[1,a,x]"
 }
 
 test "a scene isn't cut when its heading changes, though no space follows its number" {
-  expect revised(["#1.İÇ a", "#1.DIŞ a"]) == "1[1.DIŞ,a]"
+  expect last_sheets(["#1.İÇ a", "#1.DIŞ a"]) == "1[1.DIŞ,a]"
 }
 
 test "a scene that comes back fills its old pages" {
-  expect revised([locked, "#1 a b", locked]) == "2[2,c,d] 3[e,f,g]"
+  expect last_sheets([three_pages, "#1 a b", three_pages]) == "2[2,c,d] 3[e,f,g]"
 }
 
 test "a name shares a page with what is now the start of its speech" {
   speech = "#1 @A s t u v"  // 1[1,A,s,t] 2[u,v]
-  expect revised([speech, "#1 @A u v"]) == "1[1,A,u] 2[v]"
-  expect revised([speech, "#1 @A (x) (y) s t u v"]) == "1[1] 1A[A,(x),(y),s,t]"
+  expect last_sheets([speech, "#1 @A u v"]) == "1[1,A,u] 2[v]"
+  expect last_sheets([speech, "#1 @A (x) (y) s t u v"]) == "1[1] 1A[A,(x),(y),s,t]"
 }
 
 test "a direction with parentheses inside it doesn't count as the start of the speech" {
   speech = "#1 @A (x(y)) s t u"  // 1[1,A,(x(y)),s] 2[t,u]
-  expect revised([speech, "#1 @A (x(y)) t u"]) == "1[1,A,(x(y)),t] 2[u]"
+  expect last_sheets([speech, "#1 @A (x(y)) t u"]) == "1[1,A,(x(y)),t] 2[u]"
 }
 
 test "a paragraph's next page stays as it is, though its lines would now wrap differently" {
-  words = List.filled_by(40, at => "söz{at}").join(" ")
-  expect last_sheets(["#1\n@A\n{words}", "#1\n@A\n{words.replace("söz1 ", "")}"])
+  words = List.filled_by(40, at => "söz{at}").join("_")
+  expect last_sheets(["#1 @A {words}", "#1 @A {words.replace("söz1_", "")}"])
     == "1[1,A,söz0 söz2 söz3 söz4 söz5 söz6 söz7,söz8 söz9 söz10 söz11 söz12]"
 }
 
@@ -129,101 +109,103 @@ test "so they do when a flashback repeats the long scene" {
 test "a notice stays on its page when more scenes, but fewer pages, move past it" {
   first = "#1 a b c d e f #2 x #3 #4 h"
   second = "#1 a b c d e f #3 #4 h"  // 1[1,a,b] 2[c,d,e] 3[f,2 OMITTED] 4[3,4,h]
-  expect revised([first, second, "#3 #4 h #1 a b c d e f"]) == "0A[3,4,h] 4[]"
+  expect last_sheets([first, second, "#3 #4 h #1 a b c d e f"]) == "0A[3,4,h] 4[]"
 }
 
 test "a scene that moves doesn't part a notice from the end of its page" {
   first = "#1 a b #2 c d e #3 x #4 p q"
   second = "#1 a b #2 c d e #4 p q"  // 1[1,a,b] 2[2,c,d] 3[e,3 OMITTED] 4[4,p,q]
-  expect revised([first, second, "#2 c d e #1 a b #4 p q"]) == "1[] 3A[1,a,b]"
+  expect last_sheets([first, second, "#2 c d e #1 a b #4 p q"]) == "1[] 3A[1,a,b]"
 }
 
 test "nor from the top of its page" {
   first = "#1 a b #2 #3 p q r s #4 y z"
   second = "#1 a b #3 p q r s #4 y z"  // 1[1,a,b] 2[2 OMITTED,3,p] 3[q,r,s] 4[4,y,z]
-  expect revised([first, second, "#1 a b #4 y z #3 p q r s"]) == "1A[4,y,z] 4[]"
+  expect last_sheets([first, second, "#1 a b #4 y z #3 p q r s"]) == "1A[4,y,z] 4[]"
 }
 
 test "nor does a new scene in front of the one that moves, whatever its number" {
   first = "#1 #2 @A s #3"
   second = "#2 @A s #3"  // 1[1 OMITTED,2] 2[A,s,3]
-  expect revised([first, second, "#1A x #3 #2 @A s"]) == "0A[1A,x,3] 2[A,s]"
+  expect last_sheets([first, second, "#1A x #3 #2 @A s"]) == "0A[1A,x,3] 2[A,s]"
 }
 
 test "a scene that's split as another moves past it keeps the notice on its last page" {
   first = "#1 a b c d e f #2 x #3 p q"
   second = "#1 a b c d e f #3 p q"  // 1[1,a,b] 2[c,d,e] 3[f,2 OMITTED] 4[3,p,q]
-  expect revised([first, second, "#3 p q #1 a #1A c d e f"]) == "1[3,p,q] 1A[1,a,1A] 4[]"
+  expect last_sheets([first, second, "#3 p q #1 a #1A c d e f"]) == "1[3,p,q] 1A[1,a,1A] 4[]"
 }
 
 const long_speech = "#1 @A p q r s t u v w @B x y z"  // 1[1,A,p,q] 2[r,s,t,u,v] 3[w,B,x,y] 4[z]
 
 test "a new speaker reissues each page that the speech runs on to, and no other" {
-  expect revised([long_speech, long_speech.replace("@A", "@C")])
+  expect last_sheets([long_speech, long_speech.replace("@A", "@C")])
     == "1[1,C,p,q] 2[r,s,t,u,v] 3[w,B,x,y]"
 }
 
 test "so does a name that's added or removed in front of a page" {
-  expect revised([long_speech, long_speech.replace("@B ", "")]) == "3[w,x,y] 4[z]"
-  expect revised([long_speech, long_speech.replace("z", "@C o z")]) == "3A[C,o] 4[z]"
+  expect last_sheets([long_speech, long_speech.replace("@B ", "")]) == "3[w,x,y] 4[z]"
+  expect last_sheets([long_speech, long_speech.replace("z", "@C o z")]) == "3A[C,o] 4[z]"
 }
 
 test "a page stays if the name changes but its cue doesn't" {
-  expect last_sheets(["#1\n@A\ns\nt\nu", "#1\n@A (CONT'D)\ns\nt\nu"]) == "1[1,A (CONT'D),s,t]"
+  expect last_sheets(["#1 @A s t u", "#1 @A_(CONT'D) s t u"]) == "1[1,A (CONT'D),s,t]"
 }
 
 test "an unchanged page doesn't give way to pages that go out for their cues anyway" {
   before = "#1 @A k l m n o p q r s t u v #2 x y"  // 2[m,n,o,p,q] 3[r,s,t,u,v] 4[2,x,y]
-  expect revised([before, "#2 x y #1 @B k l m n o p q r s t u v"])
+  expect last_sheets([before, "#2 x y #1 @B k l m n o p q r s t u v"])
     == "1[] 2[] 3[] 4A[1,B,k,l] 4B[m,n,o,p,q] 4C[r,s,t,u,v]"
 }
 
 test "a page whose words two speakers now say stays with its own" {
-  expect revised(["#1 @A s t u", "#1 @B s t u @A v u"]) == "1[1,B,s,t] 1A[u,A,v]"
+  expect last_sheets(["#1 @A s t u", "#1 @B s t u @A v u"]) == "1[1,B,s,t] 1A[u,A,v]"
 }
 
 const before_short_page = "#1 @A p q #2 @B s t #3 @B u v"
 const short_page = "#1 @A p q r #2 @B s t #3 @B u v"  // 1[1,A,p,q] 1A[r] 2[2,B,s,t] 3[3,B,u,v]
 
 test "a short page that can stay, cue and all, does, though that pushes scenes off their pages" {
-  expect revised([before_short_page, short_page, "#1 @A p q #2 @C s t #3 @A u r"])
+  expect last_sheets([before_short_page, short_page, "#1 @A p q #2 @C s t #3 @A u r"])
     == "1aA[2,C,s,t] 1aB[3,A,u] 2[] 3[]"
 }
 
 test "one that goes out for its cue pushes no scene, in either direction" {
-  expect revised([before_short_page, short_page, "#1 @A p q #2 @C x y #3 @C z r"])
+  expect last_sheets([before_short_page, short_page, "#1 @A p q #2 @C x y #3 @C z r"])
     == "1A[] 2[2,C,x,y] 3[3,C,z,r]"
-  expect revised([before_short_page, "{before_short_page} r", "#1 @C x r #2 @C y z #3 @B u v"])
+  expect last_sheets([before_short_page, "{before_short_page} r", "#1 @C x r #2 @C y z #3 @B u v"])
     == "1[1,C,x,r] 2[2,C,y,z] 3A[]"
 }
 
 test "nor the renamed speeches of its own scene" {
   first = "#1 @A p q @B s @B t @B u @B v"  // 2[B,s,B,t] 3[B,u,B,v]
   second = first.replace("q", "q r")
-  expect revised([first, second, first.replace("@B", "@C") + " r"])
+  expect last_sheets([first, second, first.replace("@B", "@C") + " r"])
     == "1A[] 2[C,s,C,t] 3[C,u,C,v] 3A[r]"
 }
 
 test "nor does its scene take several others along when it moves" {
   first = "#1 @A k l m n o p q #2 a b #3 c d"  // 1[1,A,k,l] 2[m,n,o,p,q] 3[2,a,b] 4[3,c,d]
-  expect revised([first, "#2 w x #3 y z #1 @B k l m n o p q"])
+  expect last_sheets([first, "#2 w x #3 y z #1 @B k l m n o p q"])
     == "1[] 2[] 3[2,w,x] 4[3,y,z] 4A[1,B,k,l] 4B[m,n,o,p,q]"
 }
 
 test "but a long scene whose pages all change still outweighs two short ones that pass it" {
   first = "#1 a b c d e f g h #2 i #3"  // 1[1,a,b] 2[c,d,e] 3[f,g,h] 4[2,i,3]
-  expect revised([first, "#2 j #3 #1 a x c y e f z h"]).ends_with("2[c,y,e] 3[f,z,h] 4[]")
+  expect last_sheets([first, "#2 j #3 #1 a x c y e f z h"]).ends_with("2[c,y,e] 3[f,z,h] 4[]")
 }
 
 test "and one whose speeches are all renamed outweighs one whose paragraphs still match" {
   long = "#1 @A a @A b @A c @A d @A e"  // 1[1,A,a] 2[A,b,A,c] 3[A,d,A,e] 4[2,f,g]
-  expect revised(["{long} #2 f g", "#2 f g2 g {long.replace("@A", "@B")}"])
+  expect last_sheets(["{long} #2 f g", "#2 f g2 g {long.replace("@A", "@B")}"])
     .ends_with("2[B,b,B,c] 3[B,d,B,e] 4[]")
 }
 
 test "text stays on its page when just a heading moves, or the scenes are numbered again" {
-  expect revised(["#1 a b #2 c d e f g", "#1 a x c d #2 e f y"]) == "1[1,a,x] 2[c,d] 3[2,e,f] 3A[y]"
-  expect revised(["#1 a b #2 c d #3 e f", "#2 a b #3 c d #4 e f"]).ends_with("2[3,c,d] 3[4,e,f]")
+  expect last_sheets(["#1 a b #2 c d e f g", "#1 a x c d #2 e f y"])
+    == "1[1,a,x] 2[c,d] 3[2,e,f] 3A[y]"
+  expect last_sheets(["#1 a b #2 c d #3 e f", "#2 a b #3 c d #4 e f"])
+    .ends_with("2[3,c,d] 3[4,e,f]")
 }
 
 // The generated tests below work on the text alone, and know nothing of how pages are matched.
@@ -342,7 +324,7 @@ test "night after night, every issue passes its check, and no untouched page goe
     }
 
     text = blocks.flat_map(block => block)
-    issued = Issue.checked(pages, text, sheets_for(pages, text, max_height))
+    issued = next_issue(pages, text, max_height)
     expect issued.pages.all(page => height(page.lines) <= max_height)
     expect sheets_for(issued.pages, text, max_height).is_empty()
     expect not strands_heading(issued, max_height)
@@ -375,7 +357,7 @@ test "when every page is rewritten, each heading still goes with its scene" (
   pages = first_pages(samples.script_of(before), max_height)
   var text = Block.heading.paragraphs(1)
   for at, block in after { text.append(block.paragraphs(100 + at)) }
-  issued = Issue.checked(pages, text, sheets_for(pages, text, max_height))
+  issued = next_issue(pages, text, max_height)
   expect not strands_heading(issued, max_height)
 }
 
@@ -394,11 +376,6 @@ fn numbered(scenes: [Blocks]) -> List<List<Paragraph>> {
   })
 }
 
-fn issued_pages(pages: [Page], scenes: [List<Paragraph>], max_height: Size) -> List<Page> {
-  text = scenes.flat_map(scene => scene)
-  Issue.checked(pages, text, sheets_for(pages, text, max_height)).pages
-}
-
 test "when scenes change places, no more pages go out than the new order needs" (
   drawn: Scenes,
   moves: [(u8, u8); 3],
@@ -409,7 +386,7 @@ test "when scenes change places, no more pages go out than the new order needs" 
   for (from, to) in moves {
     scene = scenes.remove(from % drawn.size)
     scenes.insert(to % drawn.size, scene)
-    next = issued_pages(pages, scenes, max_height)
+    next = next_issue(pages, scenes.flatten(), max_height).pages
     expect kept_count(pages, next) >= most_in_order(unchanged_positions(pages, next))
     pages = next
   }
@@ -449,7 +426,7 @@ test "nor when other scenes repeat them word for word" (
   for (from, to) in moves {
     scene = scenes.remove(from % scenes.size)
     scenes.insert(to % (scenes.size + 1), scene)
-    next = issued_pages(pages, scenes, max_height)
+    next = next_issue(pages, scenes.flatten(), max_height).pages
     positions = unchanged_positions(told_apart(pages), told_apart(next))
     expect kept_count(pages, next) >= most_in_order(positions)
     pages = next
@@ -471,7 +448,7 @@ test "nor does a notice cost a page when scenes change places" (
   for (is_cut, from, to) in nights {
     scene = scenes.remove(from % scenes.size)
     if not is_cut or scenes.size < 2 { scenes.insert(to % (scenes.size + 1), scene) }
-    next = issued_pages(pages, scenes, max_height)
+    next = next_issue(pages, scenes.flatten(), max_height).pages
 
     positions = unchanged_positions(without_notices(pages), without_notices(next))
     notice_pages = pages.count(page => {
@@ -496,8 +473,7 @@ fn scene_of(replies: [Reply]) -> List<Paragraph> {
 }
 
 fn replaced_count(pages: [Page], replies: [Reply]) -> Int {
-  sheets = sheets_for(pages, scene_of(replies), 8)
-  _ = Issue.checked(pages, scene_of(replies), sheets)
+  sheets = next_issue(pages, scene_of(replies), 8).sheets
   sheets.count(sheet => pages.any(page => page.label == sheet.label))
 }
 
@@ -561,7 +537,7 @@ test "however the speeches repeat and the scenes move, a good draft isn't refuse
     }
 
     text = stock_draft(scenes)
-    pages = Issue.checked(pages, text, sheets_for(pages, text, max_height)).pages
+    pages = next_issue(pages, text, max_height).pages
     expect sheets_for(pages, text, max_height).is_empty()
   }
 }
@@ -615,11 +591,11 @@ test "what can't be seen at the ends of an issued paragraph never sends out a pa
   // A word that's added to the first heading is the one change, wherever it pushes the rest.
   var longer = copy text
   longer[0].text.add(" SONRA")
-  issued = Issue.checked(pages, longer, sheets_for(pages, longer, max_height))
+  issued = next_issue(pages, longer, max_height)
   expect issued.sheets.size == 1 and Pile.of_issue(issued).stars.count_on(issued.sheets[0]) == 1
 
   // Whatever is put next to such a page, the draft isn't refused.
   for at, change in edits { apply(change, edit blocks, 100 + at) }
   edited = blocks.flat_map(block => block)
-  _ = Pile.of_issue(Issue.checked(pages, edited, sheets_for(pages, edited, max_height)))
+  _ = Pile.of_issue(next_issue(pages, edited, max_height))
 }

@@ -1,10 +1,9 @@
 // Gives lines to another scene's speaker, on a night when the scenes between change too. Each
 // paragraph is one word, and so one line. No page of those lines can stay, since its cue changes.
 import ./draft
-import ./issue { Issue }
 import ./labels { Label }
 import ./paging { first_pages }
-import ./revising { sheets_for }
+import ./shoots { next_issue }
 import ./script { Page, Paragraph }
 
 type Length = Int where 1 <= it <= 9
@@ -58,7 +57,7 @@ fn check_gift(drawn: [Drawn], gift: Gift, max_height: Size) {
   scenes[to] = scenes[to][..place] + issued[from].last_items(count) + scenes[to][place..]
 
   pages = first_pages(parsed(issued), max_height)
-  next = Issue.checked(pages, parsed(scenes), sheets_for(pages, parsed(scenes), max_height)).pages
+  next = next_issue(pages, parsed(scenes), max_height).pages
   for at in 0..drawn.size {
     // A scene isn't pushed back onto earlier pages. Nor is it pushed on, leaving its first blank.
     first = page_with("söz{at}.0.", pages)

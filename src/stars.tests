@@ -1,46 +1,22 @@
 import ./draft
-import ./issue { Issue }
 import ./paging { first_pages }
-import ./revising { sheets_for }
+import ./shoots { shown, sketched_shoot, three_pages }
 
-// Locks the first draft on pages of five lines, and issues each of the others. Shows the pages that
-// differ from those of `drafts[held_at]`, with their stars.
-fn starred_since(held_at: Size, drafts: [Text]) -> Text {
-  var scripts: List<List<Page>> = [first_pages(draft.parse(drafts[0]), 5)]
-  for text in drafts[1..] {
-    previous = copy scripts[scripts.size - 1]
-    sheets = sheets_for(previous, draft.parse(text), 5)
-    scripts.push(Issue.checked(previous, draft.parse(text), sheets).pages)
-  }
-
-  (held, pages) = (scripts[held_at], scripts[scripts.size - 1])
-  stars = find(held, pages)
-  pages.filter(page => not held.has(page)).map(page => shown(page, stars)).join(" ")
+// Shows the last sketch's pages that differ from those of `sketches[held_at]`, with their stars.
+fn starred_since(held_at: Size, sketches: [Str]) -> Text {
+  issues = sketched_shoot(sketches)
+  (held, pages) = (issues[held_at].pages, issues[issues.size - 1].pages)
+  shown(pages.filter(page => not held.has(page)), find(held, pages))
 }
 
-fn shown(page: Page, stars: Stars) -> Text {
-  lines = List.filled_by(page.line_count(), at => {
-    "{page.lines.get(at)?.printed() else ""}{if stars.has(page.label, at) { "*" } else { "" }}"
-  })
+fn tonight(sketches: [Str]) -> Text { starred_since(sketches.size - 2, sketches) }
 
-  "{page.label}[{lines.join(",")}]"
-}
-
-// In these drafts a space ends a paragraph, and an underscore is a space.
-fn expanded(drafts: [Str]) -> List<Text> {
-  drafts.map(text => text.replace(" ", "\n").replace("_", " "))
-}
-
-fn tonight(drafts: [Str]) -> Text { starred_since(drafts.size - 2, expanded(drafts)) }
-
-fn all_nights(drafts: [Str]) -> Text { starred_since(0, expanded(drafts)) }
-
-const locked = "#1 a b #2 c d e f g"  // 1[1,a,b] 2[2,c,d] 3[e,f,g]
+fn all_nights(sketches: [Str]) -> Text { starred_since(0, sketches) }
 
 test "a new or changed word is starred, and text that slides to another sheet isn't" {
-  expect tonight([locked, "#1 a b #2 x d e f g"]) == "2[2,x*,d]"
-  expect tonight([locked, "#1 a b #2 x y c d e f g"]) == "2[2,x*,y*] 2A[c,d]"
-  expect tonight([locked, "#1 a b #2 x c d e g"]) == "2[2,x*,c] 3[d,e*,g]"
+  expect tonight([three_pages, "#1 a b #2 x d e f g"]) == "2[2,x*,d]"
+  expect tonight([three_pages, "#1 a b #2 x y c d e f g"]) == "2[2,x*,y*] 2A[c,d]"
+  expect tonight([three_pages, "#1 a b #2 x c d e g"]) == "2[2,x*,c] 3[d,e*,g]"
 }
 
 test "a word changes with its kind, its spaces, and whether it starts a paragraph" {
@@ -56,10 +32,10 @@ test "text that only wraps differently isn't starred, even if the speech says on
 }
 
 test "a gap is starred at the word before it, or else at the word after it, if that's on a sheet" {
-  expect tonight([locked, "#1 a b #2 d e f g"]) == "2[2*,d]"
-  expect tonight([locked, "#1 a b #2 c d e f"]) == "3[e,f*]"
-  expect tonight([locked, "#1 a b #2 c d f g"]) == "3[f*,g]"
-  expect tonight([locked, "#1 a b #2 x d f g"]) == "2[2,x*,d*] 3[f,g]"
+  expect tonight([three_pages, "#1 a b #2 d e f g"]) == "2[2*,d]"
+  expect tonight([three_pages, "#1 a b #2 c d e f"]) == "3[e,f*]"
+  expect tonight([three_pages, "#1 a b #2 c d f g"]) == "3[f*,g]"
+  expect tonight([three_pages, "#1 a b #2 x d f g"]) == "2[2,x*,d*] 3[f,g]"
   expect tonight(["#1 a b c d e f g h", "#1 a b f g h"]) == "2[*]"
   expect tonight(["#1 a b c d e f g h", "#1 a b g h"]) == "2[*] 3[g*,h]"
 }
@@ -73,7 +49,7 @@ test "a gap with no word before it is starred at the first word" {
   lines = first_pages(draft.parse("#1\na"))[0].lines
   page = Page { label: Label { number: 1 }, revision: 0, lines }
   titled = Page { ..page, lines: [Piece { kind: :action, text: "title" }] + lines }
-  expect shown(page, find([titled], [page])) == "1[1*,a]"
+  expect shown([page], find([titled], [page])) == "1[1*,a]"
 }
 
 test "text that changes places is removed and added" {
@@ -85,19 +61,19 @@ test "a copy of a page that stays is new" {
 }
 
 test "a new notice and a blank sheet are starred, but not again on a later night" {
-  expect tonight([locked, "#1 a b"]) == "2[2 OMITTED*] 3[*]"
+  expect tonight([three_pages, "#1 a b"]) == "2[2 OMITTED*] 3[*]"
   expect tonight(["#1 #2 #3", "#1 #3", "#1_x #3"]) == "1[1 x*,2 OMITTED,3]"
 }
 
 test "over several nights, only what differs from the held script is starred" {
   (second, third) = ("#1 x b #2 y d e f g", "#1 a b #2 y z e f g")
-  expect tonight([locked, second, third]) == "1[1,a*,b] 2[2,y,z*]"
-  expect all_nights([locked, second, third]) == "1[1,a,b] 2[2,y*,z*]"
+  expect tonight([three_pages, second, third]) == "1[1,a*,b] 2[2,y,z*]"
+  expect all_nights([three_pages, second, third]) == "1[1,a,b] 2[2,y*,z*]"
 }
 
 test "a page that was changed back has no star, even for a gap after it, unless it's blank" {
-  expect all_nights([locked, "#1 a b #2 x d e f g", "#1 a b #2 c d f g"]) == "2[2,c,d] 3[f*,g]"
+  expect all_nights([three_pages, "#1 a b #2 x d e f g", "#1 a b #2 c d f g"]) == "2[2,c,d] 3[f*,g]"
 
   cut = "#1 a b #2 c d"
-  expect starred_since(1, expanded([locked, cut, locked, cut])) == "3[*]"
+  expect starred_since(1, [three_pages, cut, three_pages, cut]) == "3[*]"
 }

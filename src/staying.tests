@@ -1,10 +1,9 @@
 // Tries every place that the notices could have, to see whether another would keep more pages. It
 // has its own way to find pages and cues. Each paragraph is one word, and so one line.
 import ./draft
-import ./issue { Issue }
 import ./notice_check { are_in_place }
 import ./paging { first_pages }
-import ./revising { sheets_for }
+import ./shoots { next_issue }
 
 type Length = Int where 0 <= it <= 8
 type Lengths = List<Length> where 3 <= it.size <= 6
@@ -124,7 +123,7 @@ fn check_shoot(lengths: [Length], nights: [List<Edit>], max_height: Size) {
     }
 
     text = scenes.flat_map(paragraphs)
-    next = Issue.checked(pages, text, sheets_for(pages, text, max_height)).pages
+    next = next_issue(pages, text, max_height).pages
     kept = pages.count(page => not page.lines.is_empty() and next.has(page))
 
     issued = paragraphs_of(pages)
