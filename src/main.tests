@@ -361,12 +361,28 @@ test "of a catch-up and an issue into one folder, only one is saved" with scenar
   })
 }
 
-// Each page's number, followed by the words of the line under it.
-fn tops(path: Str) -> List<Text> {
+// A printed page's number, and the lines under it without their indents.
+data Paper { number: Text, lines: List<Text> }
+
+fn papers(path: Str) -> List<Paper> {
   text = read_file(path) else panic("the file was saved")
   text.split('\x0c').filter_map(page => {
-    [header, under, ..] = page.lines() else return none
-    ([try header.words().last()] + under.words().list()).join(" ")
+    lines = page.lines().map(line => copy line.trim())
+    Paper { number: try (try lines.first()).words().last(), lines: copy lines[1..] }
+  })
+}
+
+// Each page's number, followed by the words of the line under it.
+fn tops(path: Str) -> List<Text> {
+  papers(path).map(paper => "{paper.number} {paper.lines[0]}".words().list().join(" "))
+}
+
+// Each page's number, and its lines that aren't empty, without their stars.
+fn contents(path: Str) -> List<Text> {
+  papers(path).map(paper => {
+    lines =
+      paper.lines.filter(line => not line.is_empty()).map(line => copy line.trim_suffix("*").trim())
+    "{paper.number} {lines.join(" | ")}"
   })
 }
 
@@ -530,16 +546,6 @@ test "a page whose cue differs doesn't let a catch-up go back to an earlier issu
     write_file("blue", paged("=1 0\nH|1\nN|AYŞE\nS|Gel.\n=2 1\nN|ALİ\nS|Git."))
     expect run_command("catch-up blue white -o pack")
       == refusal(1, "blue isn't an earlier issue of white")
-  })
-}
-
-// Each page's number, and the lines under it that aren't empty, without their stars.
-fn contents(path: Str) -> List<Text> {
-  text = read_file(path) else panic("the file was saved")
-  text.split('\x0c').filter_map(page => {
-    [header, ..] = page.lines() else return none
-    lines = page.lines()[1..].map(line => copy line.trim_suffix("*").trim())
-    "{try header.words().last()} {lines.filter(line => not line.is_empty()).join(" | ")}"
   })
 }
 
