@@ -1,5 +1,6 @@
 import ./draft
 import ./issue { Issue }
+import ./locked_script { as_read }
 import ./paging { first_pages }
 import ./pile { Pile }
 import ./script { Paragraph }
@@ -138,17 +139,17 @@ test "the cues in the crew's scripts stay right, whoever the words are given to"
   nights: [Night; 5],
 ) {
   issues = dialogue_shoot(nights, each(1, 3, 10_000))
-  first = issues[0].previous
+  first = issues[0].previous.pages
   var binder =
     Map<Label, Text>.of(first, page => (page.label, copy (Cues.of(first).on(page.label) else "-")))
   for issued in issues {
-    cues = Cues.of(issued.pages)
+    cues = Cues.of(issued.script.pages)
     for sheet in Pile.of_issue(issued).sheets {
       binder[sheet.label] = cues.on(sheet.label) else "-"
     }
 
-    for at, page in issued.pages {
-      expect binder.get(page.label) == (turning_back(issued.pages, at, 0) else "-")
+    for at, page in issued.script.pages {
+      expect binder.get(page.label) == (turning_back(issued.script.pages, at, 0) else "-")
     }
   }
 }
@@ -191,7 +192,7 @@ test "where no word repeats, a cue is starred just if its speaker has changed" (
   issues = dialogue_shoot(nights, 10_000)
   for night, issued in issues {
     for missed in issues[..=night] {
-      pile = Pile.of_missed_nights(missed.previous, issued.pages)
+      pile = Pile.of_missed_nights(missed.previous, issued.script)
       for at, page in pile.pages {
         if has_new_speaker(pile, at) is some(expected) {
           expect pile.stars.on_cues.has(page.label) == expected
@@ -211,12 +212,12 @@ test "a catch-up leaves every cue right, even for someone who held a discarded r
   discarded: (Speaker, Speaker),
   later: Night,
 ) {
-  held = dialogue_shoot([shared, [:name(0, discarded.0)]], 10_000)[1].pages
+  held = dialogue_shoot([shared, [:name(0, discarded.0)]], 10_000)[1].script.pages
   real = dialogue_shoot([shared, [:name(0, discarded.1)], later], 10_000)[2]
   text = draft.parse("#1 GECE") + real.draft[1..]
-  current = next_issue(real.pages, text, 5).pages
+  current = next_issue(real.script.pages, text, 5).script.pages
 
-  pile = Pile.of_missed_nights(held, current) catch _ { return }
+  pile = Pile.of_missed_nights(as_read(held), as_read(current)) catch _ { return }
   latest = held.map(page => page.revision).max() else 0
   expect pile.sheets == current.filter(page => {
     page.revision > latest

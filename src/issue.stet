@@ -4,37 +4,36 @@ import ./cues { Cues }
 import ./keeping_check { keeps_most_pages, repeats_page }
 import ./labels { Label }
 import ./legacy { OldReader }
+import ./locked_script { LockedScript }
 import ./notice_check { are_in_place, marks_cut_scenes }
 import ./paged_file
 import ./script { Page, Paragraph, Piece, paragraphs_of }
-import ./trimming { trimmed_pages }
+import ./swapping { is_replaced, is_swap }
 
 pub type Issue {
-  pub readonly previous: List<Page>,
+  pub readonly previous: LockedScript,
   pub readonly draft: List<Paragraph>,
   pub readonly sheets: List<Page>,
-  pub readonly pages: List<Page>,
-  pub readonly stored: List<Page>,  // `pages`, with what was trimmed from those that stay
-  pub readonly file: Text,          // `stored`, in the paged format
+  pub readonly script: LockedScript,
+  pub readonly file: Text,  // `script`, in the paged format
 }
-  claim @stored == @pages or trimmed_pages(@stored) == @pages
-  claim is_swap(@previous, @sheets, @pages)
-  claim has_rising_numbers(@pages)
-  claim is_numbered(@sheets, @previous)
-  claim is_next_revision(@sheets, @previous)
-  claim has_text(paragraphs_of(@pages), @draft)
-  claim marks_cut_scenes(paragraphs_of(@pages), paragraphs_of(@previous), @draft)
-  claim are_in_place(paragraphs_of(@pages), paragraphs_of(@previous))
+  claim is_swap(@previous.pages, @sheets, @script.pages)
+  claim has_rising_numbers(@script.pages)
+  claim is_numbered(@sheets, @previous.pages)
+  claim is_next_revision(@sheets, @previous.pages)
+  claim has_text(paragraphs_of(@script.pages), @draft)
+  claim marks_cut_scenes(paragraphs_of(@script.pages), paragraphs_of(@previous.pages), @draft)
+  claim are_in_place(paragraphs_of(@script.pages), paragraphs_of(@previous.pages))
   claim every sheet in @sheets {
-    not repeats_page(sheet, @previous, Cues.of(@previous), Cues.of(@pages))
+    not repeats_page(sheet, @previous.pages, Cues.of(@previous.pages), Cues.of(@script.pages))
   }
-  claim keeps_most_pages(@previous, @pages)
-  claim every page in @pages { keeps_names_with_speeches(page.lines) }
+  claim keeps_most_pages(@previous.pages, @script.pages)
+  claim every page in @script.pages { keeps_names_with_speeches(page.lines) }
 
   // No page stays in the crew's scripts with a cue that's no longer right.
-  claim every page in @pages {
+  claim every page in @script.pages {
     is_replaced(page, @sheets)
-      or Cues.of(@previous).on(page.label) == Cues.of(@pages).on(page.label)
+      or Cues.of(@previous.pages).on(page.label) == Cues.of(@script.pages).on(page.label)
   }
 
 pub table FailedCheck | message: Str {
@@ -52,73 +51,47 @@ pub table FailedCheck | message: Str {
 }
 
 pub fn Issue.checked(
-  stored_before: [Page],
+  take previous: LockedScript,
   take draft: List<Paragraph>,
   take sheets: List<Page>,
 ) -> Issue {
   claim if succeeds {
-    result.previous == trimmed_pages(copy stored_before) and result.draft == old draft
+    result.previous == old previous and result.draft == old draft
   }
 
   claim if succeeds { result.sheets == old sheets }
   claim if succeeds {
-    any OldReader.read(file) returned pages { file == result.file.bytes and pages == result.stored }
+    any OldReader.read(file) returned stored {
+      file == result.file.bytes and stored == result.script.stored
+    }
   }
 
-  previous = trimmed_pages(copy stored_before)
-  pages = swap_in(previous, sheets)
+  script = previous.with_sheets(sheets)
+  (old_pages, pages) = (previous.pages[..], script.pages[..])
   if not has_rising_numbers(pages) { fail FailedCheck.wrong_number }
-  if not has_numbers(sheets, previous) { fail FailedCheck.wrong_number }
-  if not has_next_revision(sheets, previous) { fail FailedCheck.wrong_revision }
+  if not has_numbers(sheets, old_pages) { fail FailedCheck.wrong_number }
+  if not has_next_revision(sheets, old_pages) { fail FailedCheck.wrong_revision }
 
   text = paragraphs_of(pages)
-  issued_text = paragraphs_of(previous)
+  issued_text = paragraphs_of(old_pages)
   if not has_text(text, draft) { fail FailedCheck.wrong_text }
   if not marks_cut_scenes(text, issued_text, draft) { fail FailedCheck.wrong_notices }
   if not are_in_place(text, issued_text) { fail FailedCheck.misplaced_notice }
 
-  (old_cues, new_cues) = (Cues.of(previous), Cues.of(pages))
+  (old_cues, new_cues) = (Cues.of(old_pages), Cues.of(pages))
   if leaves_stale_cue(pages, sheets, old_cues, new_cues) { fail FailedCheck.stale_cue }
-  if sheets.any(sheet => repeats_page(sheet, previous, old_cues, new_cues)) {
+  if sheets.any(sheet => repeats_page(sheet, old_pages, old_cues, new_cues)) {
     fail FailedCheck.needless_sheet
   }
 
-  if not keeps_most_pages(previous, pages) { fail FailedCheck.unchanged_page }
+  if not keeps_most_pages(old_pages, pages) { fail FailedCheck.unchanged_page }
   if not pages.all(page => keeps_names_with_speeches(page.lines)) { fail FailedCheck.stranded_name }
 
-  // A page that stays is stored as it was, unless what was trimmed would now be inside a paragraph.
-  var stored = swap_in(stored_before, sheets)
-  if stored != pages and (has_loose_line(stored) or trimmed_pages(stored) != pages) {
-    stored = pages
-  }
-
   // The reader also refuses a page that's too long or too wide.
-  file = paged_file.encode(stored)
+  file = paged_file.encode(script.stored)
   read_back = OldReader.read(file) catch _ { fail FailedCheck.misread }
-  if read_back != stored { fail FailedCheck.misread }
-  Issue { previous, draft, sheets, pages, stored, file }
-}
-
-// What the crew does: each sheet replaces the page that has its number, or else goes in at the
-// place that its number gives. Every other page stays as it is.
-pub spec fn is_swap(previous: [Page], sheets: [Page], pages: [Page]) -> Bool {
-  every sheet in sheets { pages.has(sheet) }
-    and every page in previous { is_replaced(page, sheets) or pages.has(page) }
-    and every page in pages {
-      sheets.has(page) or (previous.has(page) and not is_replaced(page, sheets))
-    }
-    and every at in 1..pages.size { pages[at - 1].label <= pages[at].label }
-}
-
-spec fn is_replaced(page: Page, sheets: [Page]) -> Bool {
-  any sheet in sheets { sheet.label == page.label }
-}
-
-pub fn swap_in(previous: [Page], sheets: [Page]) -> List<Page> {
-  claim is_swap(previous, sheets, result)
-
-  replaced = Set<Label>.of(sheets.map(sheet => sheet.label))
-  (previous.filter(page => not replaced.has(page.label)) + sheets).sorted_by(page => page.label)
+  if read_back != script.stored { fail FailedCheck.misread }
+  Issue { previous, draft, sheets, script, file }
 }
 
 fn has_rising_numbers(pages: [Page]) -> Bool {
@@ -169,12 +142,6 @@ fn has_next_revision(sheets: [Page], previous: [Page]) -> Bool {
   latest =
     previous.max_by(page => page.revision) else return sheets.all(sheet => sheet.revision == 0)
   sheets.all(sheet => sheet.revision - 1 == latest.revision)
-}
-
-// Whether a line continues a paragraph that's no longer there.
-fn has_loose_line(pages: [Page]) -> Bool {
-  lines = pages.flat_map(page => page.lines)
-  any at, line in lines { line.continues and lines.get(at - 1)?.kind != line.kind }
 }
 
 // Notices are no part of a draft.

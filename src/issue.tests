@@ -1,5 +1,7 @@
 // The check is tried on wrong sheets, since the program itself never proposes any.
 import ./draft
+import ./locked_script { as_read }
+import ./paged_file { StoredScript }
 import ./script { Kind }
 
 fn page(number: Size, lines: [(Kind, Str)], letters: [u8] = []) -> Page {
@@ -12,12 +14,13 @@ fn page(number: Size, lines: [(Kind, Str)], letters: [u8] = []) -> Page {
 
 fn checked(text: Str, sheets: [Page]) -> Issue {
   previous = [page(1, [(:heading, "1"), (:action, "a")]), page(2, [(:action, "b")])]
-  Issue.checked(previous.map(locked => Page { ..locked, revision: 0 }), draft.parse(text), sheets)
+  script = as_read(previous.map(locked => Page { ..locked, revision: 0 }))
+  Issue.checked(script, draft.parse(text), sheets)
 }
 
 test "sheets replace their pages or go between them" {
   issue = checked("#1\na\nx\ny", [page(2, [(:action, "y")]), page(1, [(:action, "x")], [1])])
-  expect issue.pages.map(each_page => "{each_page.label}") == ["1", "1A", "2"]
+  expect issue.script.pages.map(each_page => "{each_page.label}") == ["1", "1A", "2"]
 }
 
 test "sheets that give any other text are refused" {
@@ -63,7 +66,7 @@ test "a stranded name is refused, with or without a direction" {
 test "a page with the same words has to go out if its cue changes, and mustn't otherwise" {
   opening = page(1, [(:heading, "1"), (:speaker, "A"), (:speech, "s")])
   rest = page(2, [(:speech, "t")])
-  previous = [opening, rest].map(locked => Page { ..locked, revision: 0 })
+  previous = as_read([opening, rest].map(locked => Page { ..locked, revision: 0 }))
 
   renamed = page(1, [(:heading, "1"), (:speaker, "B"), (:speech, "s")])
   expect Issue.checked(previous, draft.parse("#1\n@B\ns\nt"), [renamed, rest]) succeeds
@@ -87,15 +90,18 @@ test "a new page has a letter and some text" {
 test "a first issue is revision 0, and starts at page 1" {
   text = draft.parse("#1")
   first = Page { ..page(1, [(:heading, "1")]), revision: 0 }
-  expect Issue.checked([], text, [first]) succeeds
-  expect Issue.checked([], text, [Page { ..first, revision: 1 }]) fails :wrong_revision
+  expect Issue.checked(LockedScript.empty(), text, [first]) succeeds
+  expect Issue.checked(LockedScript.empty(), text, [
+    Page { ..first, revision: 1 },
+  ]) fails :wrong_revision
 
   label = each(Label { number: 2 }, Label { number: 1, letters: [1] })
-  expect Issue.checked([], text, [Page { ..first, label }]) fails :wrong_number
+  expect Issue.checked(LockedScript.empty(), text, [Page { ..first, label }]) fails :wrong_number
 }
 
 test "a sheet follows the latest revision, whichever page has that" {
-  previous = [Page { ..page(1, [(:heading, "1")]), revision: 4 }, page(2, [(:action, "a")])]
+  first = Page { ..page(1, [(:heading, "1")]), revision: 4 }
+  previous = as_read([first, page(2, [(:action, "a")])])
   text = draft.parse("#1\nb")
   sheet = page(2, [(:action, "b")])
   expect Issue.checked(previous, text, [Page { ..sheet, revision: 5 }]) succeeds
@@ -105,6 +111,6 @@ test "a sheet follows the latest revision, whichever page has that" {
 }
 
 test "a script that the old reader reads differently is refused" {
-  OldReader.read.answer_next([page(1, [(:heading, "1")])])
+  OldReader.read.answer_next(StoredScript { pages: [page(1, [(:heading, "1")])] })
   expect checked("#1\na\nb", []) fails :misread
 }

@@ -1,7 +1,7 @@
 """Converts between the old module's values and those of legacy.stet."""
 
 import paged_script
-from stet import Kind, Label, NotAScript, Page, Piece
+from stet import Kind, Label, NotAScript, Page, Piece, StoredScript
 
 KINDS = {
     paged_script.HEADING: Kind.heading,
@@ -22,7 +22,7 @@ def converted(page):
 
 def read(file):
     try:
-        return [converted(page) for page in paged_script.read(file)]
+        return StoredScript([converted(page) for page in paged_script.read(file)])
     except paged_script.FormatError as error:
         raise NotAScript(str(error)) from None
 

@@ -11,6 +11,7 @@ import ./cues { Cues }
 import ./draft
 import ./issue { FailedCheck, Issue }
 import ./legacy { NotAScript, OldReader, OldWriter }
+import ./locked_script { LockedScript }
 import ./paging { NoRoomForSpeech }
 import ./pile { NotAnEarlierIssue, Pile }
 import ./printing { is_printout }
@@ -36,16 +37,15 @@ claim before save(issued, _, _) {
 
 claim before save(issued, _, _) {
   if issued is some(checked) {
-    not read_issued called
-      or (last read_issued returned pages and checked.previous == trimmed_pages(pages))
+    not read_issued called or (last read_issued returned script and checked.previous == script)
   }
 }
 
 // The stars were checked against the same script, and they're on just the issue's sheets.
 claim before save(issued, pile, _) {
   if issued is some(checked) {
-    pile.held == checked.previous
-      and pile.pages == checked.pages
+    pile.held == checked.previous.pages
+      and pile.pages == checked.script.pages
       and every page: Page { pile.sheets.has(page) == checked.sheets.has(page) }
   }
 }
@@ -83,10 +83,16 @@ fn read_draft(file: cli.File) -> List<Paragraph> {
   }
 }
 
-fn read_issued(file: cli.File) -> List<Page> {
-  OldReader.read(read(file)) catch NotAScript { reason } {
+fn read_issued(file: cli.File) -> LockedScript {
+  claim if succeeds {
+    last OldReader.read returned stored and result.pages == trimmed_pages(stored.pages)
+  }
+
+  stored = OldReader.read(read(file)) catch NotAScript { reason } {
     fail Failure { exit_code: bad_input, message: "{file}: {reason}" }
   }
+
+  LockedScript.of(stored)
 }
 
 // The folder appears whole or not at all, and never replaces one that's there. A catch-up has no
@@ -117,7 +123,7 @@ fn add_files(edit tree: file_trees.TreeWriter, issued: read Issue?, pile: Pile) 
     (name == "script.lsp" and issued is some(checked) and text == checked.file)
       or (name == "script.txt"
         and issued is some(checked)
-        and is_printout(text, checked.stored, Cues.of(checked.pages), Stars {}))
+        and is_printout(text, checked.script.stored.pages, Cues.of(checked.script.pages), Stars {}))
       or (name == "sheets.txt" and is_printout(text, pile.sheets, Cues.of(pile.pages), pile.stars))
   }
 
@@ -128,7 +134,11 @@ fn add_files(edit tree: file_trees.TreeWriter, issued: read Issue?, pile: Pile) 
 
   if issued is some(checked) {
     add_file(edit tree, "script.lsp", checked.file)
-    add_file(edit tree, "script.txt", printing.printed(checked.stored, Cues.of(checked.pages)))
+    add_file(
+      edit tree,
+      "script.txt",
+      printing.printed(checked.script.stored.pages, Cues.of(checked.script.pages)),
+    )
   }
 
   add_file(edit tree, "sheets.txt", printing.printed(pile.sheets, Cues.of(pile.pages), pile.stars))
@@ -142,9 +152,9 @@ fn lock(draft_file: cli.File, folder: cli.File) {
   claim before Console.print(_) { save returned _ }
 
   paragraphs = read_draft(draft_file)
-  first = Issue.checked([], paragraphs, paging.first_pages(paragraphs))
+  first = Issue.checked(LockedScript.empty(), paragraphs, paging.first_pages(paragraphs))
   save(first, Pile.of_issue(first), folder)
-  Console.print("locked {first.pages.size.with_noun("page", "pages")}")
+  Console.print("locked {first.script.pages.size.with_noun("page", "pages")}")
 }
 
 fn revise(script_file: cli.File, draft_file: cli.File, folder: cli.File) {
@@ -152,7 +162,8 @@ fn revise(script_file: cli.File, draft_file: cli.File, folder: cli.File) {
 
   previous = read_issued(script_file)
   paragraphs = read_draft(draft_file)
-  revised = Issue.checked(previous, paragraphs, revising.sheets_for(previous, paragraphs))
+  sheets = revising.sheets_for(previous, paragraphs)
+  revised = Issue.checked(previous, paragraphs, sheets)
   pile = Pile.of_issue(revised)
   save(revised, pile, folder)
   for line in summary.lines(pile) { Console.print(line) }
@@ -162,16 +173,16 @@ fn catch_up(held_file: cli.File, current_file: cli.File, folder: cli.File) {
   claim before Console.print(_) { save returned _ }
   claim before save(issued, pile, _) {
     issued is none
-      and (any read_issued(file) returned pages {
-        file == held_file and trimmed_pages(pages) == pile.held
+      and (any read_issued(file) returned script {
+        file == held_file and script.pages == pile.held
       })
-      and (any read_issued(file) returned pages {
-        file == current_file and trimmed_pages(pages) == pile.pages
+      and (any read_issued(file) returned script {
+        file == current_file and script.pages == pile.pages
       })
   }
 
-  held = trimmed_pages(read_issued(held_file))
-  current = trimmed_pages(read_issued(current_file))
+  held = read_issued(held_file)
+  current = read_issued(current_file)
   pile = Pile.of_missed_nights(held, current) catch NotAnEarlierIssue {} {
     message = "{held_file} isn't an earlier issue of {current_file}"
     fail Failure { exit_code: bad_input, message }

@@ -3,6 +3,7 @@ import crc
 import server/scenarios {
   CommandResult, check_all_or_nothing, check_concurrent, read_file, run_command, write_file,
 }
+import ./paged_file { StoredScript }
 
 const first_draft =
   "# 1 İÇ. EV\nKapı açılır.\n\n@AYŞE\nGeldin mi?\n# 2 DIŞ. İSKELE\nVapur kalkar.\n"
@@ -131,7 +132,7 @@ test "a script that's damaged, or isn't one, is refused" with scenarios {
 
 test "nothing goes out if the old reader reads the assembled script differently" with scenarios {
   with_tool(() => {
-    OldReader.read.answer_next([])
+    OldReader.read.answer_next(StoredScript { pages: [] })
     expect run_command("lock draft -o white") == refusal(
       3,
       "nothing was issued, because the old reader doesn't read the assembled script as it was written",

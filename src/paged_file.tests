@@ -10,7 +10,8 @@ test "the format's own example" {
     Piece { kind: :speech, text: " Saat kaç oldu?", continues: true },
   ]
 
-  file = encode([Page { label: Label { number: 12, letters: [1] }, revision: 3, lines }])
+  page = Page { label: Label { number: 12, letters: [1] }, revision: 3, lines }
+  file = encode(StoredScript { pages: [page] })
   expect file.starts_with("%LSP1\n=12A 3\nN|AYŞE\nS|Nerede kaldın?\nS+ Saat kaç oldu?\n%END ")
 }
 
@@ -23,7 +24,7 @@ test "the old reader reads back every kind of line, and lettered and blank pages
     Page { label: Label { number: 1, letters: [1] }, revision: 1, lines },
   ]
 
-  expect OldReader.read(encode(pages)) == pages
+  expect OldReader.read(encode(StoredScript { pages })) == StoredScript { pages }
 }
 
 test "the old reader's reason for refusing a file comes through" {

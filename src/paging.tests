@@ -1,6 +1,6 @@
 import ./draft
 import ./legacy { OldWriter }
-import ./paged_file
+import ./paged_file { StoredScript }
 import ./samples { Block, script_of }
 
 // Each page is shown as the codes of its lines.
@@ -30,13 +30,17 @@ test "a name whose directions fill a page is refused" {
   expect shape("#1\n@A\n(a)\n(b)\n(c)\nx", 4) fails NoRoomForSpeech { first_line: "A" }
 }
 
+fn locked_file(text: [Paragraph]) -> Text {
+  paged_file.encode(StoredScript { pages: first_pages(text) })
+}
+
 test "a first issue has the same bytes as the old writer's" (blocks: List<Block>) {
   paragraphs = script_of(blocks + blocks + blocks)
-  expect paged_file.encode(first_pages(paragraphs)).bytes == OldWriter.write(paragraphs)
+  expect locked_file(paragraphs).bytes == OldWriter.write(paragraphs)
 }
 
 test "the old writer agrees on long words, long speeches and runs of spaces" {
   speech = "{"ğ".repeat(each(34, 35, 36, 71))}   a b ".repeat(70)
   paragraphs = draft.parse("#1 {speech}\n@{"Ü".repeat(40)}\n{speech}\n\n{speech}")
-  expect paged_file.encode(first_pages(paragraphs)).bytes == OldWriter.write(paragraphs)
+  expect locked_file(paragraphs).bytes == OldWriter.write(paragraphs)
 }

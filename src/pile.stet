@@ -1,10 +1,12 @@
 // A pile is the starred sheets that make a script which the crew holds into a later one. It can
 // only be made here, by checking the stars, so what proposes them needs no proof.
 import ./cues { Cues }
-import ./issue { FailedCheck, Issue, is_swap, swap_in }
+import ./issue { FailedCheck, Issue }
 import ./labels { Label }
+import ./locked_script { LockedScript }
 import ./script { Page, Piece }
 import ./stars { Line, Stars }
+import ./swapping { is_swap, swap_in }
 import ./wrapping { words_of_lines }
 
 pub type Pile {
@@ -33,26 +35,31 @@ pub type Pile {
 // A first issue has no stars, since there's nothing to compare it with.
 pub fn Pile.of_issue(issued: Issue) -> Pile {
   claim if succeeds {
-    result.held == issued.previous and result.pages == issued.pages
+    result.held == issued.previous.pages and result.pages == issued.script.pages
   }
 
   claim if succeeds {
     every page: Page { result.sheets.has(page) == issued.sheets.has(page) }
   }
 
-  starred(issued.previous, issued.pages, owed_sheets(issued.previous, issued.pages))
+  starred(
+    issued.previous.pages,
+    issued.script.pages,
+    owed_sheets(issued.previous.pages, issued.script.pages),
+  )
 }
 
 // The sheets that were issued since `held` wouldn't make it into the current script.
 pub data NotAnEarlierIssue {}
 
-pub fn Pile.of_missed_nights(held: [Page], current: [Page]) -> Pile {
-  claim if succeeds { result.held == held and result.pages == current }
+pub fn Pile.of_missed_nights(held: LockedScript, current: LockedScript) -> Pile {
+  claim if succeeds { result.held == held.pages and result.pages == current.pages }
 
   // This leaves out the pages that are only owed for their cues, or one could undo a later
   // revision.
-  if swap_in(held, issued_since(held, current)) != current { fail NotAnEarlierIssue {} }
-  starred(held, current, owed_sheets(held, current))
+  reissued = issued_since(held.pages, current.pages)
+  if swap_in(held.pages, reissued) != current.pages { fail NotAnEarlierIssue {} }
+  starred(held.pages, current.pages, owed_sheets(held.pages, current.pages))
 }
 
 // A pile depends only on its two scripts, so a catch-up for one night is that night's pile.

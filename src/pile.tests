@@ -52,8 +52,8 @@ test "so is one for a cue that isn't there, or whose page stays" {
 
 test "a first issue has every page and no star" {
   text = draft.parse("#1\na\nb\nc")
-  first = Issue.checked([], text, first_pages(text, 5))
-  expect Pile.of_issue(first).sheets == first.pages
+  first = Issue.checked(LockedScript.empty(), text, first_pages(text, 5))
+  expect Pile.of_issue(first).sheets == first.script.pages
   expect Pile.of_issue(first).stars == Stars {}
 }
 
@@ -204,7 +204,7 @@ test "a catch-up from any night gives the last script, with the stars that the r
 ) {
   issues = writers_shoot(nights, 10_000, max_height)
   for at, held in issues {
-    pile = Pile.of_missed_nights(held.pages, issues[4].pages)
+    pile = Pile.of_missed_nights(held.script, issues[4].script)
     expect rows_of(pile).map(row => row.is_starred) == expected_stars(pile)
 
     // It has the last sheet that went out for each page.
@@ -221,7 +221,7 @@ test "however the words repeat, a catch-up misses no change, and only goes forwa
 ) {
   issues = writers_shoot(nights, vocabulary, max_height)
   for at in 1..issues.size {
-    (first, previous, current) = (issues[0].pages, issues[at].previous, issues[at].pages)
+    (first, previous, current) = (issues[0].script, issues[at].previous, issues[at].script)
     expect has_stretches_in_order(Pile.of_missed_nights(first, current))
     expect Pile.of_missed_nights(previous, current) == Pile.of_issue(issues[at])
     if current != first {

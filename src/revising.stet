@@ -1,14 +1,14 @@
 // Fits a new draft onto a locked script's pages, and proposes the sheets to issue.
 import ./close_places { next_starts }
 import ./cues { Cues }
-import ./issue { swap_in }
 import ./keeping
 import ./labels { Label }
+import ./locked_script { LockedScript }
 import ./notices
 import ./paging { height, page_height, paginate, strands_name }
 import ./script { Page, Paragraph, Piece }
+import ./swapping { swap_in }
 import ./texts { Texts }
-import ./trimming { trimmed_pages }
 import ./wrapping { words_by_page, words_of_lines, words_of_paragraphs, wrap }
 
 // The sheets so far, and the pages of text that are still waiting for a number.
@@ -24,11 +24,11 @@ fn next_revision(previous: [Page]) -> Size {
 }
 
 pub fn sheets_for(
-  stored: [Page],
+  script: LockedScript,
   draft: [Paragraph],
   max_height: Size = page_height,
 ) -> List<Page> {
-  previous = trimmed_pages(copy stored)
+  previous = script.pages
   words = words_of_paragraphs(notices.with_notices(previous, draft))
   (old_words, old_spans) = words_by_page(previous)
   plan = keeping.plan(Texts { pages: old_spans, old_words, new_words: words })

@@ -1,6 +1,7 @@
 import ./draft
 import ./issue { Issue }
-import ./paged_file
+import ./locked_script { as_read }
+import ./paged_file { StoredScript }
 import ./paging { first_pages }
 import ./pile { Pile }
 import ./samples { Block }
@@ -84,7 +85,7 @@ test "a name that the issued script strands is mended" {
     Page { label: Label { number: 2 }, revision: 0, lines: lines[2..] },
   ]
 
-  expect sheets_for(stranded, text).map(page => page.lines.size) == [1, 2]
+  expect sheets_for(as_read(stranded), text).map(page => page.lines.size) == [1, 2]
 }
 
 test "when a long scene and a short one change places, the long one's pages stay" {
@@ -92,7 +93,7 @@ test "when a long scene and a short one change places, the long one's pages stay
   long = "#1\n" + speeches.map(speech => "@A\n{speech}\n").join("")
   short = "#2\n" + List.filled_by(16, at => "@B\nSöz {at}.\n").join("")
   pages = first_pages(draft.parse(long + short))
-  sheets = sheets_for(pages, draft.parse(short + long))
+  sheets = sheets_for(as_read(pages), draft.parse(short + long))
   expect pages.size == 7
   expect sheets.map(sheet => "{sheet.label}") == ["0A", "6", "7"]
 }
@@ -102,7 +103,7 @@ test "so they do when a flashback repeats the long scene" {
   long = speeches.map(speech => "@A\n{speech}\n").join("")
   short = List.filled_by(16, at => "@B\nSöz {at}.\n").join("")
   pages = first_pages(draft.parse("#1\n#2\n{long}#3\n{short}#4\n{long}"))
-  sheets = sheets_for(pages, draft.parse("#1\n#3\n{short}#2\n{long}#4\n{long}"))
+  sheets = sheets_for(as_read(pages), draft.parse("#1\n#3\n{short}#2\n{long}#4\n{long}"))
   expect sheets.map(sheet => "{sheet.label}") == ["1", "1A", "6", "7"]
 }
 
@@ -293,7 +294,7 @@ fn kept_count(previous: [Page], pages: [Page]) -> Int {
 // Whether a sheet ends with a heading whose scene starts on another of these sheets, although it
 // would be at least half full without the heading.
 fn strands_heading(issued: Issue, max_height: Size) -> Bool {
-  filled = issued.pages.filter(page => not page.lines.is_empty())
+  filled = issued.script.pages.filter(page => not page.lines.is_empty())
   any at in 1..filled.size {
     lines = filled[at - 1].lines
     above = (lines.find_last_where(line => line.kind is not :heading) else -1) + 1
@@ -325,13 +326,13 @@ test "night after night, every issue passes its check, and no untouched page goe
 
     text = blocks.flat_map(block => block)
     issued = next_issue(pages, text, max_height)
-    expect issued.pages.all(page => height(page.lines) <= max_height)
-    expect sheets_for(issued.pages, text, max_height).is_empty()
+    expect issued.script.pages.all(page => height(page.lines) <= max_height)
+    expect sheets_for(as_read(issued.script.pages), text, max_height).is_empty()
     expect not strands_heading(issued, max_height)
 
     // Two pages that have swapped places can't both stay, but as many as can, do.
-    positions = unchanged_positions(pages, issued.pages)
-    expect kept_count(pages, issued.pages) >= most_in_order(positions)
+    positions = unchanged_positions(pages, issued.script.pages)
+    expect kept_count(pages, issued.script.pages) >= most_in_order(positions)
 
     // If none have swapped, all stay. The positions can't show a swap with a page of directions.
     may_have_moved = edits.any(change => change is :move(_, _))
@@ -340,12 +341,17 @@ test "night after night, every issue passes its check, and no untouched page goe
     is_in_order = not may_have_moved or (positions.is_sorted() and not has_hidden_page)
 
     for index, page in pages {
-      if not is_recognizable(page) or issued.pages.has(page) { continue }
-      others = if is_in_order { issued.pages } else { between_kept(pages, index, issued.pages) }
+      if not is_recognizable(page) or issued.script.pages.has(page) { continue }
+      others = if is_in_order {
+        issued.script.pages
+      } else {
+        between_kept(pages, index, issued.script.pages)
+      }
+
       expect not flat(others.flat_map(other => other.lines)).contains(flat(page.lines))
     }
 
-    pages = issued.pages
+    pages = issued.script.pages
   }
 }
 
@@ -386,7 +392,7 @@ test "when scenes change places, no more pages go out than the new order needs" 
   for (from, to) in moves {
     scene = scenes.remove(from % drawn.size)
     scenes.insert(to % drawn.size, scene)
-    next = next_issue(pages, scenes.flatten(), max_height).pages
+    next = next_issue(pages, scenes.flatten(), max_height).script.pages
     expect kept_count(pages, next) >= most_in_order(unchanged_positions(pages, next))
     pages = next
   }
@@ -426,7 +432,7 @@ test "nor when other scenes repeat them word for word" (
   for (from, to) in moves {
     scene = scenes.remove(from % scenes.size)
     scenes.insert(to % (scenes.size + 1), scene)
-    next = next_issue(pages, scenes.flatten(), max_height).pages
+    next = next_issue(pages, scenes.flatten(), max_height).script.pages
     positions = unchanged_positions(told_apart(pages), told_apart(next))
     expect kept_count(pages, next) >= most_in_order(positions)
     pages = next
@@ -448,7 +454,7 @@ test "nor does a notice cost a page when scenes change places" (
   for (is_cut, from, to) in nights {
     scene = scenes.remove(from % scenes.size)
     if not is_cut or scenes.size < 2 { scenes.insert(to % (scenes.size + 1), scene) }
-    next = next_issue(pages, scenes.flatten(), max_height).pages
+    next = next_issue(pages, scenes.flatten(), max_height).script.pages
 
     positions = unchanged_positions(without_notices(pages), without_notices(next))
     notice_pages = pages.count(page => {
@@ -537,8 +543,8 @@ test "however the speeches repeat and the scenes move, a good draft isn't refuse
     }
 
     text = stock_draft(scenes)
-    pages = next_issue(pages, text, max_height).pages
-    expect sheets_for(pages, text, max_height).is_empty()
+    pages = next_issue(pages, text, max_height).script.pages
+    expect sheets_for(as_read(pages), text, max_height).is_empty()
   }
 }
 
@@ -585,8 +591,8 @@ test "what can't be seen at the ends of an issued paragraph never sends out a pa
     + List.filled_by(opening.size, at => opening[at].paragraphs(at + 2))
   text = blocks.flat_map(block => block)
   pages = first_pages(padded(text, paddings), max_height)
-  expect sheets_for(pages, text, max_height).is_empty()
-  expect Issue.checked(pages, text, []).file == paged_file.encode(pages)
+  expect sheets_for(as_read(pages), text, max_height).is_empty()
+  expect Issue.checked(as_read(pages), text, []).file == paged_file.encode(StoredScript { pages })
 
   // A word that's added to the first heading is the one change, wherever it pushes the rest.
   var longer = copy text

@@ -3,8 +3,8 @@
 import ./draft
 import ./labels { Label }
 import ./paging { first_pages }
-import ./shoots { next_issue }
 import ./script { Page, Paragraph }
+import ./shoots { next_issue }
 
 type Length = Int where 1 <= it <= 9
 type Height = Int where 5 <= it <= 9
@@ -57,7 +57,7 @@ fn check_gift(drawn: [Drawn], gift: Gift, max_height: Size) {
   scenes[to] = scenes[to][..place] + issued[from].last_items(count) + scenes[to][place..]
 
   pages = first_pages(parsed(issued), max_height)
-  next = next_issue(pages, parsed(scenes), max_height).pages
+  next = next_issue(pages, parsed(scenes), max_height).script.pages
   for at in 0..drawn.size {
     // A scene isn't pushed back onto earlier pages. Nor is it pushed on, leaving its first blank.
     first = page_with("söz{at}.0.", pages)

@@ -1,6 +1,7 @@
 // Issues drafts night after night, for the tests that don't run the whole command.
 import ./draft
 import ./issue { Issue }
+import ./locked_script { LockedScript, as_read }
 import ./paging { first_pages }
 import ./revising { sheets_for }
 import ./script { Page, Paragraph }
@@ -8,14 +9,17 @@ import ./stars { Stars }
 
 // What a night's draft makes of these pages. It fails if the sheets don't pass their check.
 pub fn next_issue(previous: [Page], text: [Paragraph], max_height: Size) -> Issue {
-  Issue.checked(previous, text, sheets_for(previous, text, max_height))
+  script = as_read(previous)
+  Issue.checked(script, text, sheets_for(script, text, max_height))
 }
 
 // An issue for each draft, of which the first is locked.
 pub fn shoot(drafts: [List<Paragraph>], max_height: Size) -> List<Issue> {
-  var issues: List<Issue> = [Issue.checked([], drafts[0], first_pages(drafts[0], max_height))]
+  var issues: List<Issue> = [
+    Issue.checked(LockedScript.empty(), drafts[0], first_pages(drafts[0], max_height)),
+  ]
   for text in drafts[1..] {
-    issues.push(next_issue(issues[issues.size - 1].pages, text, max_height))
+    issues.push(next_issue(issues[issues.size - 1].script.pages, text, max_height))
   }
 
   issues

@@ -5,7 +5,7 @@ import ./shoots { shown, sketched_shoot, three_pages }
 // Shows the last sketch's pages that differ from those of `sketches[held_at]`, with their stars.
 fn starred_since(held_at: Size, sketches: [Str]) -> Text {
   issues = sketched_shoot(sketches)
-  (held, pages) = (issues[held_at].pages, issues[issues.size - 1].pages)
+  (held, pages) = (issues[held_at].script.pages, issues[issues.size - 1].script.pages)
   shown(pages.filter(page => not held.has(page)), find(held, pages))
 }
 

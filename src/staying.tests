@@ -123,7 +123,7 @@ fn check_shoot(lengths: [Length], nights: [List<Edit>], max_height: Size) {
     }
 
     text = scenes.flat_map(paragraphs)
-    next = next_issue(pages, text, max_height).pages
+    next = next_issue(pages, text, max_height).script.pages
     kept = pages.count(page => not page.lines.is_empty() and next.has(page))
 
     issued = paragraphs_of(pages)

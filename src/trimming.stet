@@ -1,5 +1,5 @@
 // What can't be seen at the ends of a paragraph is no part of its text. A draft loses it as it's
-// read, but the old writer kept it, so issued pages are trimmed before they're compared.
+// read, but the old writer kept it, so a LockedScript trims the pages that it's made from.
 import unicode
 import ./script { Page, Piece }
 import ./wrapping { words_of_lines, wrap }
