@@ -1,5 +1,6 @@
 // Checks an issue's notices. It sees only the texts, and not how the notices were placed.
-import ./script { Paragraph, comes_before, scene_numbers }
+import ./numbering { comes_before }
+import ./script { Paragraph, scene_numbers }
 
 // Each issued scene that the draft leaves out has one notice, in the order that the scenes had, and
 // there's no other. A notice that has gone out keeps its wording.

@@ -1,7 +1,6 @@
 // Leaves a notice where a scene was cut.
-import ./script {
-  Page, Paragraph, comes_before, leading_number, paragraphs_of, scene_numbers, scenes_of,
-}
+import ./numbering { comes_before, leading_number }
+import ./script { Page, Paragraph, paragraphs_of, scene_numbers, scenes_of }
 import ./staying { Survivor }
 
 // The draft, with a notice for each scene of the issued script that it leaves out.

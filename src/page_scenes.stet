@@ -1,5 +1,6 @@
 // Says which scene each issued page is in, and where the new text has the scene with that number.
-import ./script { Piece, Span, leading_number }
+import ./numbering { leading_number }
+import ./script { Piece, Span }
 import ./texts { Texts }
 
 // A scene, as a span of the old words and a span of the new ones.

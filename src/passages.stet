@@ -3,8 +3,9 @@
 // A passage is a paragraph, except that a name and its directions go with the first spoken one.
 // Names and single words recur so often that they would match by chance.
 import diff
+import ./numbering { leading_number }
 import ./paging { strands_name }
-import ./script { Piece, Span, leading_number }
+import ./script { Piece, Span }
 
 pub type Passages {
   pub readonly words: [Piece],

@@ -3,9 +3,10 @@
 import diff
 import ./chains
 import ./cues
+import ./numbering { comes_before }
 import ./ordering { those_in_order }
 import ./page_scenes { scene_spans }
-import ./script { Page, Paragraph, Span, comes_before, paragraphs_of, scene_numbers, scenes_of }
+import ./script { Page, Paragraph, Span, paragraphs_of, scene_numbers, scenes_of }
 import ./sure_places
 import ./texts { Texts }
 import ./wrapping { words_by_page, words_of_paragraphs }
