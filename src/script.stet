@@ -42,6 +42,9 @@ pub data Page { label: Label, revision: Size, lines: List<Piece> }
 // The lines of text that it prints. A blank page has one, which says that it's omitted.
 pub fn Page.line_count(self) -> Size { max(@lines.size, 1) }
 
+// A blank page counts too.
+pub fn Page.has_only_notices(self) -> Bool { @lines.all(line => line.kind is :omitted) }
+
 // The number of the scene that this paragraph heads, or that it's the notice for.
 pub fn Paragraph.scene_number(self) -> Str? {
   if @kind is :heading | :omitted { leading_number(@text) } else { none }

@@ -3,6 +3,7 @@
 import ./draft
 import ./notice_check { are_in_place }
 import ./paging { first_pages }
+import ./script { paragraphs_of, scene_numbers }
 import ./shoots { next_issue }
 
 type Length = Int where 0 <= it <= 8
