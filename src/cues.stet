@@ -78,6 +78,16 @@ pub fn Cues.of(pages: [Page]) -> Cues {
   Cues { by_page }
 }
 
+// The cues of a script, and those of a later one.
+pub data CueChanges { before: Cues, after: Cues }
+
+pub fn CueChanges.between(earlier: [Page], later: [Page]) -> CueChanges {
+  CueChanges { before: Cues.of(earlier), after: Cues.of(later) }
+}
+
+// Whether a page's cue names someone else now, or has come or gone.
+pub fn CueChanges.has(self, page: Label) -> Bool { @before.on(page) != @after.on(page) }
+
 // The cue that would stand above one of a page's words, if the page were broken there.
 pub fn Cues.at_word(self, page: Label, words: [Piece], at: Size) -> Text? {
   if words[..=at].all(word => word.is_mid_speech()) { return copy try @on(page) }

@@ -1,10 +1,10 @@
 // A pile is the starred sheets that make a script which the crew holds into a later one. It can
 // only be made here, by checking the stars, so what proposes them needs no proof.
-import ./cues { Cues }
+import ./cues { CueChanges, Cues }
 import ./issue { FailedCheck, Issue }
 import ./labels { Label }
 import ./locked_script { LockedScript }
-import ./script { Page, Piece }
+import ./script { Page, Piece, next_revision }
 import ./stars { Line, Stars }
 import ./swapping { is_swap, swap_in }
 import ./wrapping { words_of_lines }
@@ -57,7 +57,8 @@ pub fn Pile.of_missed_nights(held: LockedScript, current: LockedScript) -> Pile 
 
   // This leaves out the pages that are only owed for their cues, or one could undo a later
   // revision.
-  reissued = issued_since(held.pages, current.pages)
+  first_missed = next_revision(held.pages)
+  reissued = current.pages.filter(page => page.revision >= first_missed)
   if swap_in(held.pages, reissued) != current.pages { fail NotAnEarlierIssue {} }
   starred(held.pages, current.pages, owed_sheets(held.pages, current.pages))
 }
@@ -81,30 +82,22 @@ fn starred(held: [Page], pages: [Page], take sheets: List<Page>) -> Pile {
   Pile { held, pages, sheets, stars: found }
 }
 
-// The pages that were issued since the held script, and those that have another cue in it.
+// The pages whose revision is later than any in the held script, and those that have another cue in
+// it.
 fn owed_sheets(held: [Page], pages: [Page]) -> List<Page> {
   claim every page: Page {
     result.has(page)
-      == (issued_since(held, pages).has(page)
-        or (pages.has(page) and Cues.of(held).on(page.label) != Cues.of(pages).on(page.label)))
+      == (pages.has(page)
+        and (is_issued_since(page, held)
+          or Cues.of(held).on(page.label) != Cues.of(pages).on(page.label)))
   }
 
-  (held_cues, cues) = (Cues.of(held), Cues.of(pages))
-  latest = held.max_by(page => page.revision) else return copy pages
-  pages.filter(page => {
-    page.revision > latest.revision or held_cues.on(page.label) != cues.on(page.label)
-  })
+  (first_missed, changed_cues) = (next_revision(held), CueChanges.between(held, pages))
+  pages.filter(page => page.revision >= first_missed or changed_cues.has(page.label))
 }
 
-// The pages whose revision is later than any in the held script.
-fn issued_since(held: [Page], pages: [Page]) -> List<Page> {
-  claim every page: Page {
-    result.has(page)
-      == (pages.has(page) and every old_page in held { old_page.revision < page.revision })
-  }
-
-  latest = held.max_by(page => page.revision) else return copy pages
-  pages.filter(page => page.revision > latest.revision)
+spec fn is_issued_since(page: Page, held: [Page]) -> Bool {
+  every old_page in held { old_page.revision < page.revision }
 }
 
 // A star anywhere else wouldn't be printed.

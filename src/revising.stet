@@ -1,12 +1,12 @@
 // Fits a new draft onto a locked script's pages, and proposes the sheets to issue.
 import ./close_places { next_starts }
-import ./cues { Cues }
+import ./cues { CueChanges }
 import ./keeping
 import ./labels { Label }
 import ./locked_script { LockedScript }
 import ./notices
 import ./paging { height, page_height, paginate, strands_name }
-import ./script { Page, Paragraph, Piece }
+import ./script { Page, Paragraph, Piece, next_revision }
 import ./swapping { swap_in }
 import ./texts { Texts }
 import ./wrapping { words_by_page, words_of_lines, words_of_paragraphs, wrap }
@@ -17,10 +17,6 @@ type Sheets {
   max_height: Size,
   issued: List<Page> = [],
   waiting: Deque<List<Piece>> = Deque(),
-}
-
-fn next_revision(previous: [Page]) -> Size {
-  (previous.map(page => page.revision).max() else 0) + 1
 }
 
 pub fn sheets_for(
@@ -73,9 +69,9 @@ pub fn sheets_for(
 // Adds the pages that would otherwise stay in the crew's scripts with the wrong speaker's cue.
 fn with_changed_cues(previous: [Page], sheets: [Page], revision: Size) -> List<Page> {
   pages = swap_in(previous, sheets)
-  (old_cues, new_cues) = (Cues.of(previous), Cues.of(pages))
+  changed_cues = CueChanges.between(previous, pages)
   pages
-    .filter(page => page.revision == revision or old_cues.on(page.label) != new_cues.on(page.label))
+    .filter(page => page.revision == revision or changed_cues.has(page.label))
     .map(page => Page { ..page, revision })
 }
 

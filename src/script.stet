@@ -45,6 +45,15 @@ pub fn Page.line_count(self) -> Size { max(@lines.size, 1) }
 // A blank page counts too.
 pub fn Page.has_only_notices(self) -> Bool { @lines.all(line => line.kind is :omitted) }
 
+// The earliest revision that's later than all of these pages. With no pages, it's a first issue's.
+pub fn next_revision(pages: [Page]) -> Size {
+  claim every revision: Size {
+    (revision >= result) == every page in pages { page.revision < revision }
+  }
+
+  (pages.max_by(page => page.revision) else return 0).revision + 1
+}
+
 // The number of the scene that this paragraph heads, or that it's the notice for.
 pub fn Paragraph.scene_number(self) -> Str? {
   if @kind is :heading | :omitted { leading_number(@text) } else { none }

@@ -1,6 +1,6 @@
 // Proposes which lines to star, by comparing a script with the one that the crew holds.
 import ./changes
-import ./cues { Cues }
+import ./cues { CueChanges, Cues }
 import ./labels { Label }
 import ./script { Page, Piece, Span }
 import ./wrapping { words_by_page, words_of_lines }
@@ -29,7 +29,7 @@ pub fn find(held: [Page], pages: [Page]) -> Stars {
   var positions = Map<Label, Size>()
   for at, page in held { positions[page.label] = at }
 
-  (held_cues, new_cues) = (Cues.of(held), Cues.of(pages))
+  cues = CueChanges.between(held, pages)
   var stars = Stars {}, run = List<Page>(), run_start: Size = 0
   for page in pages {
     at = positions.get(page.label) else {
@@ -38,16 +38,16 @@ pub fn find(held: [Page], pages: [Page]) -> Stars {
     }
 
     if not page.lines.is_empty() and has_same_words(page, held[at]) {
-      stars.add_run(held[run_start..at], run, held_cues, new_cues)
+      stars.add_run(held[run_start..at], run, cues)
       run.clear()
       run_start = at + 1
-      stars.add_cue(page.label, held_cues.on(page.label), new_cues)
+      stars.add_cue(page.label, cues.before.on(page.label), cues.after)
     } else if page != held[at] {
       run.push(page)
     }
   }
 
-  stars.add_run(held[run_start..], run, held_cues, new_cues)
+  stars.add_run(held[run_start..], run, cues)
   stars
 }
 
@@ -55,21 +55,21 @@ fn has_same_words(first: Page, second: Page) -> Bool {
   first.lines == second.lines or words_of_lines(first.lines) == words_of_lines(second.lines)
 }
 
-fn Stars.add_run(edit self, replaced: [Page], sheets: [Page], held_cues: Cues, new_cues: Cues) {
+fn Stars.add_run(edit self, replaced: [Page], sheets: [Page], cues: CueChanges) {
   (old_words, old_spans) = words_by_page(replaced)
   origins = origins_of(words_by_page(sheets).0, old_words)
 
   var old_done: Size = 0, new_done: Size = 0
   for sheet in sheets {
     word_counts = sheet.lines.map(line => words_of_lines([line]).size)
-    if new_cues.on(sheet.label) != held_cues.on(sheet.label) {
+    if cues.has(sheet.label) {
       // The speech may only have slid here, so this asks who said its first word that isn't new.
       speech_end = sheet.lines.find_where(line => not line.is_mid_speech()) else sheet.lines.size
       speech = origins[new_done..][..word_counts[..speech_end].sum()]
       if speech.filter_map(origin => origin).first() is some(origin) {
-        @add_cue(sheet.label, cue_of_word(origin, replaced, old_spans, held_cues), new_cues)
+        @add_cue(sheet.label, cue_of_word(origin, replaced, old_spans, cues.before), cues.after)
       } else {
-        @add_cue(sheet.label, held_cues.on(sheet.label), new_cues)
+        @add_cue(sheet.label, cues.before.on(sheet.label), cues.after)
       }
     }
 
