@@ -36,18 +36,18 @@ fn matching(phrase_sizes: [Size], old_words: [Piece], new_words: [Piece]) -> Lis
     added: Span { start: 0, end: new_words.size },
   }
 
-  var changes = [whole].filter_map(change => change.trimmed(old_words, new_words))
+  var changes = [whole].filter_map(change => change.narrowed(old_words, new_words))
   for size in phrase_sizes {
     changes = changes
       .flat_map(change => change.split_at_phrases(size, old_words, new_words))
-      .filter_map(change => change.trimmed(old_words, new_words))
+      .filter_map(change => change.narrowed(old_words, new_words))
   }
 
   changes
 }
 
 // Leaves out the words that both sides begin or end with. It's none if they're all the same.
-fn Change.trimmed(self, old_words: [Piece], new_words: [Piece]) -> Change? {
+fn Change.narrowed(self, old_words: [Piece], new_words: [Piece]) -> Change? {
   var removed = @removed, added = @added
   while min(removed.size(), added.size()) > 0 {
     if old_words[removed.start] == new_words[added.start] {

@@ -23,6 +23,23 @@ pub fn Stars.count_on(self, page: Page) -> Size {
   if @on_cues.has(page.label) { on_lines + 1 } else { on_lines }
 }
 
+// Some sheets in a row, compared with the held pages that they replace.
+type Run {
+  replaced: [Page],
+  old_words: List<Piece>,
+  old_spans: List<Span>,  // which of those words each replaced page has
+  sheets: [Page],
+  new_spans: List<Span>,  // which of the new words each sheet has
+  origins: List<Size?>,   // as `origins_of` gives them
+}
+
+fn Run.new(replaced: [Page], sheets: [Page]) -> Run {
+  (old_words, old_spans) = words_by_page(replaced)
+  (new_words, new_spans) = words_by_page(sheets)
+  origins = origins_of(new_words, old_words)
+  Run { replaced, old_words, old_spans, sheets, new_spans, origins }
+}
+
 // A page that has the words it had is matched with itself, wherever else those words are. So the
 // text is compared a run of sheets at a time, from one such page to the next.
 pub fn find(held: [Page], pages: [Page]) -> Stars {
@@ -30,24 +47,24 @@ pub fn find(held: [Page], pages: [Page]) -> Stars {
   for at, page in held { positions[page.label] = at }
 
   cues = CueChanges.between(held, pages)
-  var stars = Stars {}, run = List<Page>(), run_start: Size = 0
+  var stars = Stars {}, sheets = List<Page>(), run_start: Size = 0
   for page in pages {
     at = positions.get(page.label) else {
-      run.push(page)
+      sheets.push(page)
       continue
     }
 
     if not page.lines.is_empty() and has_same_words(page, held[at]) {
-      stars.add_run(held[run_start..at], run, cues)
-      run.clear()
+      stars.add_run(Run(held[run_start..at], sheets), cues)
+      sheets.clear()
       run_start = at + 1
       stars.add_cue(page.label, cues.before.on(page.label), cues.after)
     } else if page != held[at] {
-      run.push(page)
+      sheets.push(page)
     }
   }
 
-  stars.add_run(held[run_start..], run, cues)
+  stars.add_run(Run(held[run_start..], sheets), cues)
   stars
 }
 
@@ -55,31 +72,27 @@ fn has_same_words(first: Page, second: Page) -> Bool {
   first.lines == second.lines or words_of_lines(first.lines) == words_of_lines(second.lines)
 }
 
-fn Stars.add_run(edit self, replaced: [Page], sheets: [Page], cues: CueChanges) {
-  (old_words, old_spans) = words_by_page(replaced)
-  origins = origins_of(words_by_page(sheets).0, old_words)
-
-  var old_done: Size = 0, new_done: Size = 0
-  for sheet in sheets {
-    word_counts = sheet.lines.map(line => words_of_lines([line]).size)
+fn Stars.add_run(edit self, run: Run, cues: CueChanges) {
+  @add_lines(run)
+  for at, sheet in run.sheets {
     if cues.has(sheet.label) {
-      // The speech may only have slid here, so this asks who said its first word that isn't new.
-      speech_end = sheet.lines.find_where(line => not line.is_mid_speech()) else sheet.lines.size
-      speech = origins[new_done..][..word_counts[..speech_end].sum()]
-      if speech.filter_map(origin => origin).first() is some(origin) {
-        @add_cue(sheet.label, cue_of_word(origin, replaced, old_spans, cues.before), cues.after)
-      } else {
-        @add_cue(sheet.label, cues.before.on(sheet.label), cues.after)
-      }
+      @add_cue(sheet.label, run.earlier_cue(at, cues.before), cues.after)
     }
+  }
+}
 
-    for index, count in if sheet.lines.is_empty() { [0] } else { word_counts } {
-      start = new_done
+fn Stars.add_lines(edit self, run: Run) {
+  var old_done: Size = 0, new_done: Size = 0
+  for sheet in run.sheets {
+    is_blank = sheet.lines.is_empty()
+    for index in 0..sheet.line_count() {
+      (start, count) =
+        (new_done, if is_blank { 0 } else { words_of_lines([sheet.lines[index]]).size })
       new_done += count
-      if sheet.lines.is_empty() or any at in start..new_done { needs_star(origins, at) } {
+      if is_blank or any at in start..new_done { needs_star(run.origins, at) } {
         // If the next word is new, its line is starred too, and takes the held words instead.
-        old_end = origins[new_done] else old_done
-        @held_words[Line { page: copy sheet.label, index }] = copy old_words[old_done..old_end]
+        old_end = run.origins[new_done] else old_done
+        @held_words[Line { page: copy sheet.label, index }] = copy run.old_words[old_done..old_end]
         old_done = old_end
       } else {
         old_done += count
@@ -95,10 +108,19 @@ fn Stars.add_cue(edit self, sheet: Label, held_cue: Str?, new_cues: Cues) {
   }
 }
 
-// `at` counts the words of all these pages, and `spans` says which of them each page has.
-fn cue_of_word(at: Size, pages: [Page], spans: [Span], cues: Cues) -> Text? {
-  index = spans.partition_point(span => span.end <= at)
-  cues.at_word(pages[index].label, words_of_lines(pages[index].lines), at - spans[index].start)
+// The cue that the held script gave the speech which opens this sheet. The speech may only have
+// slid here, so this asks who said its first word that isn't new. If all are new, it's the cue of
+// the page that the sheet replaces.
+fn Run.earlier_cue(self, sheet: Size, held_cues: Cues) -> Text? {
+  lines = @sheets[sheet].lines
+  speech_end = lines.find_where(line => not line.is_mid_speech()) else lines.size
+  speech = @origins[@new_spans[sheet].start..][..words_of_lines(lines[..speech_end]).size]
+  origin =
+    speech.filter_map(word => word).first() else return copy try held_cues.on(@sheets[sheet].label)
+
+  index = @old_spans.partition_point(span => span.end <= origin)
+  span = @old_spans[index]
+  held_cues.at_word(@replaced[index].label, @old_words[span.start..span.end], origin - span.start)
 }
 
 // Where each new word was among the old ones, if it was. A last entry stands for the end of the
