@@ -46,7 +46,7 @@ pub fn Page.line_count(self) -> Size { max(@lines.size, 1) }
 pub fn Page.has_only_notices(self) -> Bool { @lines.all(line => line.kind is :omitted) }
 
 // The earliest revision that's later than all of these pages. With no pages, it's a first issue's.
-pub fn next_revision(pages: [Page]) -> Size {
+pub fn next_revision(pages: [Page]) -> Int {
   claim every revision: Size {
     (revision >= result) == every page in pages { page.revision < revision }
   }
