@@ -17,7 +17,7 @@ test "pages can't share a word, and a page stays only once" {
   expect kept([(0, 0, 1), (0, 1, 2), (0, 2, 3)]) == [0]
 }
 
-test "the cost settles a tie" {
+test "the cost settles a tie between two chains" {
   swapped = places_of([(0, 1, 2), (1, 0, 1)])
   expect longest(swapped, place => place.page) == swapped[..1]
   expect longest(swapped, place => place.start) == swapped[1..]

@@ -19,17 +19,17 @@ test "a page that opens with speech or a direction names the last speaker" {
   expect cues_of(locked("#1\n@A\ns\nt\nu\n@B\nv\nw\nx")) == ["-", "A (CONT'D)", "B (CONT'D)"]
 }
 
-test "a page that opens with anything else has no cue" {
+test "a page that opens with a name, a heading or action has no cue" {
   expect cues_of(locked("#1\n@A\ns\nt\n\n{each("@A\nu", "#2", "a")}")) == ["-", "-"]
 }
 
-test "the name may be several pages back, and a blank page has no cue" {
+test "a cue's name may be several pages back, and a blank page has no cue" {
   var pages = locked("#1\n@A\n{"s\n".repeat(8)}")
   pages.insert(2, Page { label: Label { number: 2, letters: [1] }, revision: 1, lines: [] })
   expect cues_of(pages) == ["-", "A (CONT'D)", "-", "A (CONT'D)"]
 }
 
-test "a name that was wrapped or split is whole, with its own spaces" {
+test "a name that was wrapped or split is whole in its cue, with its own spaces" {
   name = each("{"Ş".repeat(30)}  {"Ğ".repeat(30)}", "Ş".repeat(70))
   expect cues_of(locked("#1\n@{name}\ns\nt")) == ["-", "{name} (CONT'D)"]
 }

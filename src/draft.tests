@@ -2,7 +2,7 @@ fn parsed(draft: Str) -> List<Text> {
   parse(draft).map(paragraph => "{paragraph.kind.code} {paragraph.text}")
 }
 
-test "each kind of paragraph" {
+test "each kind of paragraph is read by its mark" {
   draft = """
     # 12A İÇ. KAHVEHANE - GECE
     Yağmur  yağar.
@@ -80,7 +80,7 @@ test "what can't be seen at the ends of a line doesn't change how a draft is rea
   expect parsed((lines[..at] + [line] + lines[at + 1..]).join("\n")) == parsed(lines.join("\n"))
 }
 
-test "but an emoji at the end of a line keeps its form" {
+test "an emoji at the end of a line keeps its form" {
   emoji =
     each("\u{2764}\u{fe0f}", "\u{1f3f4}\u{e0067}\u{e0062}\u{e0073}\u{e0063}\u{e0074}\u{e007f}")
   expect parsed("#1\n{emoji}") == ["H 1", "A {emoji}"]

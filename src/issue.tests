@@ -23,7 +23,7 @@ test "sheets replace their pages or go between them" {
   expect issue.script.pages.map(each_page => "{each_page.label}") == ["1", "1A", "2"]
 }
 
-test "sheets that give any other text are refused" {
+test "sheets that don't give the draft's text are refused" {
   expect checked("#1\na\nc", []) fails :wrong_text
   expect checked("#1\na", []) fails :wrong_text
   expect checked("#1\na\nx\nb", [page(2, [(:action, "x")], [1])]) fails :wrong_text

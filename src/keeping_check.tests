@@ -26,13 +26,15 @@ test "pages that have changed may go out" {
 
 test "an unchanged page can't be rewrapped" { expect not keeps_most("ab|cd|ef", "ab|c,d|ef") }
 
-test "nor shifted, whether it gains text or loses some" {
+test "an unchanged page can't be shifted, whether it gains text or loses some" {
   expect not keeps_most("ab|cd|ef", each("ax|bcd|ef", "ab|cdx|ef", "axc|d|ef", "ab|c|dx"))
 }
 
-test "nor renumbered" { expect not keeps_most("ab|cd|ef", each("cd||ef", "ab|x|cd")) }
+test "an unchanged page can't be renumbered" {
+  expect not keeps_most("ab|cd|ef", each("cd||ef", "ab|x|cd"))
+}
 
-test "that goes for a page whose words recur, if it still joins an unchanged neighbor" {
+test "a page whose words recur has to stay if it still joins an unchanged neighbor" {
   expect not keeps_most("ab|c|dc", each("ab|cx|y", "ab||c"))
   expect keeps_most("ab|c|dc", "ab|x|cy")
 }

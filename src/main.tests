@@ -498,7 +498,7 @@ test "a renamed speaker's next page goes out with a starred cue" with scenarios 
   })
 }
 
-test "the cue is starred too when the words under it change with it" with scenarios {
+test "a new speaker's cue is starred when the words under it change too" with scenarios {
   with_tool(() => {
     records = "=1 0\nH|1\nN|AYŞE\nS|Bekledim.\n=2 0\nS|Son tren kalktı."
     ending = each("Son vapur kalktı.", "İlk tren kalktı.", "Gelmedin.")
@@ -581,7 +581,8 @@ test "a no-break space that ends an issued paragraph doesn't reissue its page" w
   })
 }
 
-test "nor is it starred when its page goes out, in a revision or a catch-up" with scenarios {
+test "a no-break space that ends an issued paragraph gets no star in a revision or a catch-up"
+    with scenarios {
   with_tool(() => {
     second = "=2 0\nH|2 BAHÇE\nA|\u{200b}Kedi kaçar."
     records = "=1 0\nH|1 EV\nA|Kapı açılır.\u{a0}\nA|Lamba yanar.\n{second}"
@@ -606,7 +607,7 @@ test "a name, a heading and a long word are the same without what can't be seen"
   })
 }
 
-test "a page stays without them, if they'd now be inside a paragraph or outside any"
+test "invisible characters aren't stored if they'd now be inside a paragraph or outside any"
     with scenarios {
   with_tool(() => {
     (records, text, stored) = each(
@@ -634,7 +635,7 @@ test "a page with a notice stays when a scene moves past it and gains a line" wi
   })
 }
 
-test "so it does when the scene that moves has a new speaker" with scenarios {
+test "a page with a notice stays when a scene moves past it and has a new speaker" with scenarios {
   with_tool(() => {
     fifth = "=5 1\nH|2 BAHÇE\nA|Kedi kaçar.\nO|3 OMITTED\nH|4 İSKELE\nN|CAN\nS|Vapur kalkıyor.\n"
     records = "=1 0\nH|1 EV\nN|AYŞE\nS|Seni bekledim.\n=2 0\nS|Gelmedin.\n=3 0\nS|Aramadın.\n"

@@ -71,7 +71,7 @@ test "however scenes are cut, added and moved, the notices pass their check" (
   }
 }
 
-test "so they do when more has changed than a diff looks at closely" {
+test "the notices are in place when more has changed than a diff looks at closely" {
   var numbers = List.filled_by(1500, at => at + 1), rng = random.new(1453)
   issued = headings(numbers)
   numbers.retain(number => number % 7 != 0)

@@ -89,7 +89,7 @@ test "a new scene goes in front of a notice just if its number is lower, however
   expect after_drafts([cut, added]) == expected
 }
 
-test "every letter has its place, in either case" {
+test "every letter of a scene's number has its place, in either case" {
   at = each(1..34)
   (lower, higher) = (each(capitals, small_letters), each(capitals, small_letters))
   (first, second) = ("1{lower.char_list()[at - 1]}", "1{higher.char_list()[at]}")

@@ -3,7 +3,7 @@ import ./labels { Label }
 import ./legacy { NotAScript, OldReader }
 import ./script { Kind, Piece }
 
-test "the format's own example" {
+test "a page is written as in the format's own example" {
   lines: List<Piece> = [
     Piece { kind: :speaker, text: "AYŞE" },
     Piece { kind: :speech, text: "Nerede kaldın?" },

@@ -42,7 +42,7 @@ test "a star that wouldn't be printed is refused" {
   expect not are_on_sheets(stars_at([(1, "")]), [], Cues.of(pages))
 }
 
-test "so is one for a cue that isn't there, or whose page stays" {
+test "a star is refused for a cue that isn't there, or whose page stays" {
   pages = first_pages(draft.parse("#1\n@A\ns\nt\nu"), 5)
   on_cue = pages.map(page => Stars { on_cues: Set.of([page.label]) })
   expect are_on_sheets(on_cue[1], pages, Cues.of(pages))
@@ -184,7 +184,7 @@ test "however the words repeat, the unstarred stretches were in the held script,
 
 type Blocks = List<Block> where it.size <= 15
 
-test "so they were when scenes are cut and speeches move" (
+test "when scenes are cut and speeches move, the unstarred stretches were in the held script" (
   blocks: Blocks,
   order: List<u8>,
   max_height: Height,

@@ -23,7 +23,7 @@ test "text that's added between two pages reissues neither" {
   expect last_sheets([three_pages, "#0 x {three_pages} y"]) == "0A[0,x] 3A[y]"
 }
 
-test "lettered pages are locked too" {
+test "lettered pages are locked like any others" {
   second = "#1 a b #2 c d w x y z e f g"
   expect last_sheets([three_pages, second]) == "2A[w,x,y] 2B[z]"
   expect last_sheets([three_pages, second, "#1 a b #2 c d p w x y q z r e f g"])
@@ -39,7 +39,7 @@ test "an overflow goes on the next page, if that has changed and has room" {
   expect last_sheets([three_pages, "#1 a b #2 x c d e g"]) == "2[2,x,c] 3[d,e,g]"
 }
 
-test "but only if all of that page's own text fits too" {
+test "an overflow gets a lettered page if the next page's own text wouldn't fit with it" {
   expect last_sheets([three_pages, "#1 a b #2 x c d e y f g"]) == "2[2,x,c] 2A[d] 3[e,y,f] 3A[g]"
 }
 
@@ -98,7 +98,7 @@ test "when a long scene and a short one change places, the long one's pages stay
   expect sheets.map(sheet => "{sheet.label}") == ["0A", "6", "7"]
 }
 
-test "so they do when a flashback repeats the long scene" {
+test "a long scene's pages stay when a short one passes it, though a flashback repeats them" {
   speeches = List.filled_by(6, at => List.filled_by(250, word => "s{at}.{word}").join(" "))
   long = speeches.map(speech => "@A\n{speech}\n").join("")
   short = List.filled_by(16, at => "@B\nSöz {at}.\n").join("")
@@ -119,13 +119,13 @@ test "a scene that moves doesn't part a notice from the end of its page" {
   expect last_sheets([first, second, "#2 c d e #1 a b #4 p q"]) == "1[] 3A[1,a,b]"
 }
 
-test "nor from the top of its page" {
+test "a scene that moves doesn't part a notice from the top of its page" {
   first = "#1 a b #2 #3 p q r s #4 y z"
   second = "#1 a b #3 p q r s #4 y z"  // 1[1,a,b] 2[2 OMITTED,3,p] 3[q,r,s] 4[4,y,z]
   expect last_sheets([first, second, "#1 a b #4 y z #3 p q r s"]) == "1A[4,y,z] 4[]"
 }
 
-test "nor does a new scene in front of the one that moves, whatever its number" {
+test "a new scene in front of one that moves doesn't part a notice from its page" {
   first = "#1 #2 @A s #3"
   second = "#2 @A s #3"  // 1[1 OMITTED,2] 2[A,s,3]
   expect last_sheets([first, second, "#1A x #3 #2 @A s"]) == "0A[1A,x,3] 2[A,s]"
@@ -144,7 +144,7 @@ test "a new speaker reissues each page that the speech runs on to, and no other"
     == "1[1,C,p,q] 2[r,s,t,u,v] 3[w,B,x,y]"
 }
 
-test "so does a name that's added or removed in front of a page" {
+test "a name that's added or removed in front of a page reissues it for its cue" {
   expect last_sheets([long_speech, long_speech.replace("@B ", "")]) == "3[w,x,y] 4[z]"
   expect last_sheets([long_speech, long_speech.replace("z", "@C o z")]) == "3A[C,o] 4[z]"
 }
@@ -171,32 +171,32 @@ test "a short page that can stay, cue and all, does, though that pushes scenes o
     == "1aA[2,C,s,t] 1aB[3,A,u] 2[] 3[]"
 }
 
-test "one that goes out for its cue pushes no scene, in either direction" {
+test "a short page that goes out for its cue pushes no scene, in either direction" {
   expect last_sheets([before_short_page, short_page, "#1 @A p q #2 @C x y #3 @C z r"])
     == "1A[] 2[2,C,x,y] 3[3,C,z,r]"
   expect last_sheets([before_short_page, "{before_short_page} r", "#1 @C x r #2 @C y z #3 @B u v"])
     == "1[1,C,x,r] 2[2,C,y,z] 3A[]"
 }
 
-test "nor the renamed speeches of its own scene" {
+test "a short page that goes out for its cue doesn't push its own scene's renamed speeches" {
   first = "#1 @A p q @B s @B t @B u @B v"  // 2[B,s,B,t] 3[B,u,B,v]
   second = first.replace("q", "q r")
   expect last_sheets([first, second, first.replace("@B", "@C") + " r"])
     == "1A[] 2[C,s,C,t] 3[C,u,C,v] 3A[r]"
 }
 
-test "nor does its scene take several others along when it moves" {
+test "a scene that moves with a new speaker doesn't take several others along" {
   first = "#1 @A k l m n o p q #2 a b #3 c d"  // 1[1,A,k,l] 2[m,n,o,p,q] 3[2,a,b] 4[3,c,d]
   expect last_sheets([first, "#2 w x #3 y z #1 @B k l m n o p q"])
     == "1[] 2[] 3[2,w,x] 4[3,y,z] 4A[1,B,k,l] 4B[m,n,o,p,q]"
 }
 
-test "but a long scene whose pages all change still outweighs two short ones that pass it" {
+test "a long scene whose pages all change outweighs two short ones that pass it" {
   first = "#1 a b c d e f g h #2 i #3"  // 1[1,a,b] 2[c,d,e] 3[f,g,h] 4[2,i,3]
   expect last_sheets([first, "#2 j #3 #1 a x c y e f z h"]).ends_with("2[c,y,e] 3[f,z,h] 4[]")
 }
 
-test "and one whose speeches are all renamed outweighs one whose paragraphs still match" {
+test "a long scene whose speeches are all renamed outweighs one whose paragraphs still match" {
   long = "#1 @A a @A b @A c @A d @A e"  // 1[1,A,a] 2[A,b,A,c] 3[A,d,A,e] 4[2,f,g]
   expect last_sheets(["{long} #2 f g", "#2 f g2 g {long.replace("@A", "@B")}"])
     .ends_with("2[B,b,B,c] 3[B,d,B,e] 4[]")
@@ -412,7 +412,7 @@ fn told_apart(pages: [Page]) -> List<Page> {
   marked
 }
 
-test "nor when other scenes repeat them word for word" (
+test "when scenes that flashbacks repeat change places, no more pages go out than have to" (
   drawn: Scenes,
   moves: [(u8, u8); 3],
   max_height: Height,
@@ -444,7 +444,7 @@ fn without_notices(pages: [Page]) -> List<Page> {
 }
 
 // The count that's expected comes from the draft alone, wherever the notices were put.
-test "nor does a notice cost a page when scenes change places" (
+test "a notice doesn't cost a page when scenes change places" (
   drawn: Scenes,
   nights: [(Bool, u8, u8); 5],
   max_height: Height,

@@ -40,7 +40,7 @@ test "a gap is starred at the word before it, or else at the word after it, if t
   expect tonight(["#1 a b c d e f g h", "#1 a b g h"]) == "2[*] 3[g*,h]"
 }
 
-test "for that star, a page that goes out just for its cue counts as one that stays" {
+test "for a gap's star, a page that goes out just for its cue counts as one that stays" {
   expect tonight(["#1 @A p q r s t u v  a b", "#1 @B p q r s t u v  b"])
     == "1[1,B*,p,q] 2[r,s,t,u,v] 3[b*]"
 }

@@ -150,7 +150,7 @@ test "no other place for the notices would let more pages stay" (
   check_shoot(lengths, [first] + later, max_height)
 }
 
-test "nor would it where a page's stock replies turn up in another scene" {
+test "the notices let the most pages stay when a page's stock replies turn up in another scene" {
   check_shoot(
     [1, 1, 0],
     [
