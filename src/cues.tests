@@ -4,7 +4,7 @@ import ./locked_script { as_read }
 import ./paging { first_pages }
 import ./pile { Pile }
 import ./script { Paragraph }
-import ./shoots { next_issue, shoot }
+import ./shoots { last_sheets, next_issue, shoot }
 
 fn cues_of(pages: [Page]) -> List<Text> {
   cues = Cues.of(pages)
@@ -43,6 +43,22 @@ test "speech that the old writer left without a name isn't given an earlier spea
   var pages = locked("#1\n@A\ns\nt\nu")
   pages[0].lines[3].kind = each(:action, :heading, :omitted)
   expect cues_of(pages) == ["-", "-"]
+}
+
+const long_speech = "#1 @A p q r s t u v w @B x y z"  // 1[1,A,p,q] 2[r,s,t,u,v] 3[w,B,x,y] 4[z]
+
+test "a new speaker reissues each page that the speech runs on to, and no other" {
+  expect last_sheets([long_speech, long_speech.replace("@A", "@C")])
+    == "1[1,C,p,q] 2[r,s,t,u,v] 3[w,B,x,y]"
+}
+
+test "a name that's added or removed in front of a page reissues it for its cue" {
+  expect last_sheets([long_speech, long_speech.replace("@B ", "")]) == "3[w,x,y] 4[z]"
+  expect last_sheets([long_speech, long_speech.replace("z", "@C o z")]) == "3A[C,o] 4[z]"
+}
+
+test "a page stays if the name changes but its cue doesn't" {
+  expect last_sheets(["#1 @A s t u", "#1 @A_(CONT'D) s t u"]) == "1[1,A (CONT'D),s,t]"
 }
 
 // The generated tests below rewrite a dialogue, and have their own way to tell who is speaking.

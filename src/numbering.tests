@@ -2,6 +2,11 @@
 import ./draft
 import ./notices { after_drafts, with_notices }
 import ./paging { first_pages }
+import ./shoots { last_sheets }
+
+test "a scene isn't cut when its heading changes, though no space follows its number" {
+  expect last_sheets(["#1.İÇ a", "#1.DIŞ a"]) == "1[1.DIŞ,a]"
+}
 
 // The notices that are left when a script with the first heading is given the second in its place.
 fn notices_after(issued: Str, heading: Str) -> List<Text> {

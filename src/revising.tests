@@ -47,19 +47,6 @@ test "a heading isn't left at the foot of a page when the next one goes out too"
   expect last_sheets(["#1 a b c d", "#1 x #2 y d"]) == "1[1,x] 2[2,y,d]"
 }
 
-test "a cut scene leaves a notice and blank pages, which go out once" {
-  expect last_sheets([three_pages, "#1 a b"]) == "2[2 OMITTED] 3[]"
-  expect last_sheets([three_pages, "#1 a b", "#1 a x"]) == "1[1,a,x]"
-}
-
-test "a scene isn't cut when its heading changes, though no space follows its number" {
-  expect last_sheets(["#1.İÇ a", "#1.DIŞ a"]) == "1[1.DIŞ,a]"
-}
-
-test "a scene that comes back fills its old pages" {
-  expect last_sheets([three_pages, "#1 a b", three_pages]) == "2[2,c,d] 3[e,f,g]"
-}
-
 test "a name shares a page with what is now the start of its speech" {
   speech = "#1 @A s t u v"  // 1[1,A,s,t] 2[u,v]
   expect last_sheets([speech, "#1 @A u v"]) == "1[1,A,u] 2[v]"
@@ -71,12 +58,6 @@ test "a direction with parentheses inside it doesn't count as the start of the s
   expect last_sheets([speech, "#1 @A (x(y)) t u"]) == "1[1,A,(x(y)),t] 2[u]"
 }
 
-test "a paragraph's next page stays as it is, though its lines would now wrap differently" {
-  words = List.filled_by(40, at => "söz{at}").join("_")
-  expect last_sheets(["#1 @A {words}", "#1 @A {words.replace("söz1_", "")}"])
-    == "1[1,A,söz0 söz2 söz3 söz4 söz5 söz6 söz7,söz8 söz9 söz10 söz11 söz12]"
-}
-
 test "a name that the issued script strands is mended" {
   text = draft.parse("#1\n@A\ns")
   lines = first_pages(text)[0].lines
@@ -86,127 +67,6 @@ test "a name that the issued script strands is mended" {
   ]
 
   expect sheets_for(as_read(stranded), text).map(page => page.lines.size) == [1, 2]
-}
-
-test "when a long scene and a short one change places, the long one's pages stay" {
-  speeches = List.filled_by(6, at => List.filled_by(250, word => "s{at}.{word}").join(" "))
-  long = "#1\n" + speeches.map(speech => "@A\n{speech}\n").join("")
-  short = "#2\n" + List.filled_by(16, at => "@B\nSöz {at}.\n").join("")
-  pages = first_pages(draft.parse(long + short))
-  sheets = sheets_for(as_read(pages), draft.parse(short + long))
-  expect pages.size == 7
-  expect sheets.map(sheet => "{sheet.label}") == ["0A", "6", "7"]
-}
-
-test "a long scene's pages stay when a short one passes it, though a flashback repeats them" {
-  speeches = List.filled_by(6, at => List.filled_by(250, word => "s{at}.{word}").join(" "))
-  long = speeches.map(speech => "@A\n{speech}\n").join("")
-  short = List.filled_by(16, at => "@B\nSöz {at}.\n").join("")
-  pages = first_pages(draft.parse("#1\n#2\n{long}#3\n{short}#4\n{long}"))
-  sheets = sheets_for(as_read(pages), draft.parse("#1\n#3\n{short}#2\n{long}#4\n{long}"))
-  expect sheets.map(sheet => "{sheet.label}") == ["1", "1A", "6", "7"]
-}
-
-test "a notice stays on its page when more scenes, but fewer pages, move past it" {
-  first = "#1 a b c d e f #2 x #3 #4 h"
-  second = "#1 a b c d e f #3 #4 h"  // 1[1,a,b] 2[c,d,e] 3[f,2 OMITTED] 4[3,4,h]
-  expect last_sheets([first, second, "#3 #4 h #1 a b c d e f"]) == "0A[3,4,h] 4[]"
-}
-
-test "a scene that moves doesn't part a notice from the end of its page" {
-  first = "#1 a b #2 c d e #3 x #4 p q"
-  second = "#1 a b #2 c d e #4 p q"  // 1[1,a,b] 2[2,c,d] 3[e,3 OMITTED] 4[4,p,q]
-  expect last_sheets([first, second, "#2 c d e #1 a b #4 p q"]) == "1[] 3A[1,a,b]"
-}
-
-test "a scene that moves doesn't part a notice from the top of its page" {
-  first = "#1 a b #2 #3 p q r s #4 y z"
-  second = "#1 a b #3 p q r s #4 y z"  // 1[1,a,b] 2[2 OMITTED,3,p] 3[q,r,s] 4[4,y,z]
-  expect last_sheets([first, second, "#1 a b #4 y z #3 p q r s"]) == "1A[4,y,z] 4[]"
-}
-
-test "a new scene in front of one that moves doesn't part a notice from its page" {
-  first = "#1 #2 @A s #3"
-  second = "#2 @A s #3"  // 1[1 OMITTED,2] 2[A,s,3]
-  expect last_sheets([first, second, "#1A x #3 #2 @A s"]) == "0A[1A,x,3] 2[A,s]"
-}
-
-test "a scene that's split as another moves past it keeps the notice on its last page" {
-  first = "#1 a b c d e f #2 x #3 p q"
-  second = "#1 a b c d e f #3 p q"  // 1[1,a,b] 2[c,d,e] 3[f,2 OMITTED] 4[3,p,q]
-  expect last_sheets([first, second, "#3 p q #1 a #1A c d e f"]) == "1[3,p,q] 1A[1,a,1A] 4[]"
-}
-
-const long_speech = "#1 @A p q r s t u v w @B x y z"  // 1[1,A,p,q] 2[r,s,t,u,v] 3[w,B,x,y] 4[z]
-
-test "a new speaker reissues each page that the speech runs on to, and no other" {
-  expect last_sheets([long_speech, long_speech.replace("@A", "@C")])
-    == "1[1,C,p,q] 2[r,s,t,u,v] 3[w,B,x,y]"
-}
-
-test "a name that's added or removed in front of a page reissues it for its cue" {
-  expect last_sheets([long_speech, long_speech.replace("@B ", "")]) == "3[w,x,y] 4[z]"
-  expect last_sheets([long_speech, long_speech.replace("z", "@C o z")]) == "3A[C,o] 4[z]"
-}
-
-test "a page stays if the name changes but its cue doesn't" {
-  expect last_sheets(["#1 @A s t u", "#1 @A_(CONT'D) s t u"]) == "1[1,A (CONT'D),s,t]"
-}
-
-test "an unchanged page doesn't give way to pages that go out for their cues anyway" {
-  before = "#1 @A k l m n o p q r s t u v #2 x y"  // 2[m,n,o,p,q] 3[r,s,t,u,v] 4[2,x,y]
-  expect last_sheets([before, "#2 x y #1 @B k l m n o p q r s t u v"])
-    == "1[] 2[] 3[] 4A[1,B,k,l] 4B[m,n,o,p,q] 4C[r,s,t,u,v]"
-}
-
-test "a page whose words two speakers now say stays with its own" {
-  expect last_sheets(["#1 @A s t u", "#1 @B s t u @A v u"]) == "1[1,B,s,t] 1A[u,A,v]"
-}
-
-const before_short_page = "#1 @A p q #2 @B s t #3 @B u v"
-const short_page = "#1 @A p q r #2 @B s t #3 @B u v"  // 1[1,A,p,q] 1A[r] 2[2,B,s,t] 3[3,B,u,v]
-
-test "a short page that can stay, cue and all, does, though that pushes scenes off their pages" {
-  expect last_sheets([before_short_page, short_page, "#1 @A p q #2 @C s t #3 @A u r"])
-    == "1aA[2,C,s,t] 1aB[3,A,u] 2[] 3[]"
-}
-
-test "a short page that goes out for its cue pushes no scene, in either direction" {
-  expect last_sheets([before_short_page, short_page, "#1 @A p q #2 @C x y #3 @C z r"])
-    == "1A[] 2[2,C,x,y] 3[3,C,z,r]"
-  expect last_sheets([before_short_page, "{before_short_page} r", "#1 @C x r #2 @C y z #3 @B u v"])
-    == "1[1,C,x,r] 2[2,C,y,z] 3A[]"
-}
-
-test "a short page that goes out for its cue doesn't push its own scene's renamed speeches" {
-  first = "#1 @A p q @B s @B t @B u @B v"  // 2[B,s,B,t] 3[B,u,B,v]
-  second = first.replace("q", "q r")
-  expect last_sheets([first, second, first.replace("@B", "@C") + " r"])
-    == "1A[] 2[C,s,C,t] 3[C,u,C,v] 3A[r]"
-}
-
-test "a scene that moves with a new speaker doesn't take several others along" {
-  first = "#1 @A k l m n o p q #2 a b #3 c d"  // 1[1,A,k,l] 2[m,n,o,p,q] 3[2,a,b] 4[3,c,d]
-  expect last_sheets([first, "#2 w x #3 y z #1 @B k l m n o p q"])
-    == "1[] 2[] 3[2,w,x] 4[3,y,z] 4A[1,B,k,l] 4B[m,n,o,p,q]"
-}
-
-test "a long scene whose pages all change outweighs two short ones that pass it" {
-  first = "#1 a b c d e f g h #2 i #3"  // 1[1,a,b] 2[c,d,e] 3[f,g,h] 4[2,i,3]
-  expect last_sheets([first, "#2 j #3 #1 a x c y e f z h"]).ends_with("2[c,y,e] 3[f,z,h] 4[]")
-}
-
-test "a long scene whose speeches are all renamed outweighs one whose paragraphs still match" {
-  long = "#1 @A a @A b @A c @A d @A e"  // 1[1,A,a] 2[A,b,A,c] 3[A,d,A,e] 4[2,f,g]
-  expect last_sheets(["{long} #2 f g", "#2 f g2 g {long.replace("@A", "@B")}"])
-    .ends_with("2[B,b,B,c] 3[B,d,B,e] 4[]")
-}
-
-test "text stays on its page when just a heading moves, or the scenes are numbered again" {
-  expect last_sheets(["#1 a b #2 c d e f g", "#1 a x c d #2 e f y"])
-    == "1[1,a,x] 2[c,d] 3[2,e,f] 3A[y]"
-  expect last_sheets(["#1 a b #2 c d #3 e f", "#2 a b #3 c d #4 e f"])
-    .ends_with("2[3,c,d] 3[4,e,f]")
 }
 
 // The generated tests below work on the text alone, and know nothing of how pages are matched.

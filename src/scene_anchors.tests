@@ -1,10 +1,36 @@
-// Gives lines to another scene's speaker, on a night when the scenes between change too. Each
-// paragraph is one word, and so one line. No page of those lines can stay, since its cue changes.
 import ./draft
 import ./labels { Label }
 import ./paging { first_pages }
 import ./script { Page, Paragraph }
-import ./shoots { next_issue }
+import ./shoots { last_sheets, next_issue }
+
+test "a scene that moves with a new speaker doesn't take several others along" {
+  first = "#1 @A k l m n o p q #2 a b #3 c d"  // 1[1,A,k,l] 2[m,n,o,p,q] 3[2,a,b] 4[3,c,d]
+  expect last_sheets([first, "#2 w x #3 y z #1 @B k l m n o p q"])
+    == "1[] 2[] 3[2,w,x] 4[3,y,z] 4A[1,B,k,l] 4B[m,n,o,p,q]"
+}
+
+test "a long scene whose pages all change outweighs two short ones that pass it" {
+  first = "#1 a b c d e f g h #2 i #3"  // 1[1,a,b] 2[c,d,e] 3[f,g,h] 4[2,i,3]
+  expect last_sheets([first, "#2 j #3 #1 a x c y e f z h"]).ends_with("2[c,y,e] 3[f,z,h] 4[]")
+}
+
+test "a long scene whose speeches are all renamed outweighs one whose paragraphs still match" {
+  long = "#1 @A a @A b @A c @A d @A e"  // 1[1,A,a] 2[A,b,A,c] 3[A,d,A,e] 4[2,f,g]
+  expect last_sheets(["{long} #2 f g", "#2 f g2 g {long.replace("@A", "@B")}"])
+    .ends_with("2[B,b,B,c] 3[B,d,B,e] 4[]")
+}
+
+test "text stays on its page when just a heading moves, or the scenes are numbered again" {
+  expect last_sheets(["#1 a b #2 c d e f g", "#1 a x c d #2 e f y"])
+    == "1[1,a,x] 2[c,d] 3[2,e,f] 3A[y]"
+  expect last_sheets(["#1 a b #2 c d #3 e f", "#2 a b #3 c d #4 e f"])
+    .ends_with("2[3,c,d] 3[4,e,f]")
+}
+
+// The test below gives lines to another scene's speaker, on a night when the scenes between change
+// too. Each paragraph is one word, and so one line. No page of those lines can stay, since its cue
+// changes.
 
 type Length = Int where 1 <= it <= 9
 type Height = Int where 5 <= it <= 9

@@ -1,10 +1,24 @@
-// Tries every place that the notices could have, to see whether another would keep more pages. It
-// has its own way to find pages and cues. Each paragraph is one word, and so one line.
 import ./draft
 import ./notice_check { are_in_place }
 import ./paging { first_pages }
 import ./script { paragraphs_of, scene_numbers }
-import ./shoots { next_issue }
+import ./shoots { last_sheets, next_issue }
+
+test "a notice stays on its page when more scenes, but fewer pages, move past it" {
+  first = "#1 a b c d e f #2 x #3 #4 h"
+  second = "#1 a b c d e f #3 #4 h"  // 1[1,a,b] 2[c,d,e] 3[f,2 OMITTED] 4[3,4,h]
+  expect last_sheets([first, second, "#3 #4 h #1 a b c d e f"]) == "0A[3,4,h] 4[]"
+}
+
+test "a scene that's split as another moves past it keeps the notice on its last page" {
+  first = "#1 a b c d e f #2 x #3 p q"
+  second = "#1 a b c d e f #3 p q"  // 1[1,a,b] 2[c,d,e] 3[f,2 OMITTED] 4[3,p,q]
+  expect last_sheets([first, second, "#3 p q #1 a #1A c d e f"]) == "1[3,p,q] 1A[1,a,1A] 4[]"
+}
+
+// The tests below try every place that the notices could have, to see whether another would keep
+// more pages. They have their own way to find pages and cues. Each paragraph is one word, and so
+// one line.
 
 type Length = Int where 0 <= it <= 8
 type Lengths = List<Length> where 3 <= it.size <= 6
