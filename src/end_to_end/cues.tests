@@ -1,7 +1,7 @@
 // The cue on a page that opens in mid-speech, in an issue and in a catch-up.
 import server/scenarios { CommandResult, read_file, run_command, write_file }
 import ../main { refusal, with_tool }
-import ./files { paged, starred_revision, tops }
+import ./files { contents, paged, starred_revision, tops }
 
 fn letters(count: Size) -> List<Text> {
   List.filled_by(count, at => "Sana {at + 1}. mektubu yazdım.")
@@ -114,6 +114,32 @@ test "a renamed speaker's next page goes out with a starred cue" with scenarios 
   })
 }
 
+test "a page that goes out just for its cue has its old line, and the page after it stays"
+    with scenarios {
+  with_tool(() => {
+    records = pier_records.replace("N|ALİ", "=3 0\nN|ALİ")
+    expect starred_revision(records, pier_draft.replace("AYŞE", "ÇAĞRI")) == [
+      "revision 1: 2 sheets",
+      "replace page 1: 1 star",
+      "replace page 2: 1 star",
+      "ÇAĞRI",
+      "ÇAĞRI (CONT'D)",
+    ]
+
+    expect contents("blue/sheets.txt")[1] == "2. ÇAĞRI (CONT'D) | ama son tren de kalktı."
+  })
+}
+
+test "a name takes its first words from the next page, which goes out with its cue" with scenarios {
+  with_tool(() => {
+    records = "=1 0\nH|1 EV\nN|AYŞE\nS|Seni bekledim.\n=2 0\nS|Gelmedin.\nS|Aramadın."
+    expect starred_revision(records, "# 1 EV\n@AYŞE\nGelmedin.\nAramadın.\n")
+      == ["revision 1: 2 sheets", "replace page 1: 1 star", "replace page 2: 0 stars", "AYŞE"]
+    expect contents("blue/sheets.txt")
+      == ["1. 1 EV | AYŞE | Gelmedin.", "2. AYŞE (CONT'D) | Aramadın."]
+  })
+}
+
 test "a new speaker's cue is starred when the words under it change too" with scenarios {
   with_tool(() => {
     records = "=1 0\nH|1\nN|AYŞE\nS|Bekledim.\n=2 0\nS|Son tren kalktı."
@@ -163,5 +189,15 @@ test "a page whose cue differs doesn't let a catch-up go back to an earlier issu
     write_file("blue", paged("=1 0\nH|1\nN|AYŞE\nS|Gel.\n=2 1\nN|ALİ\nS|Git."))
     expect run_command("catch-up blue white -o pack")
       == refusal(1, "blue isn't an earlier issue of white")
+  })
+}
+
+test "a page whose cue differs doesn't rescue a catch-up from a discarded revision" with scenarios {
+  with_tool(() => {
+    write_file("held", run_on("1 EV", "ALİ", 1, 1))
+    write_file("current", run_on("1 EV - GECE", "AYŞE", 2, 0))
+    expect run_command("catch-up held current -o pack")
+      == refusal(1, "held isn't an earlier issue of current")
+    expect read_file("pack/sheets.txt") is none
   })
 }

@@ -57,3 +57,17 @@ test "a page with a notice stays when a scene moves past it and has a new speake
       == "6A. 1 EV | ALİ | Seni bekledim. | Gelmedin. | Aramadın. | Sormadın."
   })
 }
+
+test "a scene that comes back takes its notice's page, and the blank one after it" with scenarios {
+  with_tool(() => {
+    records =
+      "=1 0\nH|1 EV\nA|Kapı açılır.\n=2 1\nO|2 OMITTED\n=3 1\n=4 0\nH|3 BAHÇE\nA|Kedi kaçar."
+    waves = List.filled_by(30, at => "Dalga {at + 1} vurur.")
+    text = "# 1 EV\nKapı açılır.\n# 2 İSKELE\n{waves.join("\n")}\n# 3 BAHÇE\nKedi kaçar.\n"
+    expect starred_revision(records, text)[..3]
+      == ["revision 2: 2 sheets", "replace page 2: 28 stars", "replace page 3: 3 stars"]
+    expect contents("blue/sheets.txt")
+      == ["2. 2 İSKELE | {waves[..27].join(" | ")}", "3. {waves[27..].join(" | ")}"]
+    expect read_file("blue/script.txt") is some(script) and not script.contains("OMITTED")
+  })
+}
