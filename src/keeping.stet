@@ -17,7 +17,10 @@ pub data Plan {
 }
 
 // Where the new text has the issued pages' words. A page may have several places, or none.
-type Found { places: List<Place>, close: List<Span?> }
+type Found {
+  places: List<Place>,
+  close: List<Span?>,  // each page's place near where it was expected, if it has one
+}
 
 // The pages that stay are settled first, and nothing that follows can displace them.
 pub fn plan(texts: Texts) -> Plan {

@@ -14,10 +14,10 @@ import ./wrapping { words_by_page, words_of_paragraphs }
 // A scene that's in both texts, by its position among the scenes of each.
 pub data ScenePosition { before: Size, after: Size }
 
+// Any other scene that's in both texts has changed places with one of these.
 pub data Unmoved {
-  // in order. Any other that's in both texts has changed places with one.
-  scenes: List<ScenePosition>,
-  pages: Set<Size> = Set(),  // those that the scenes were chosen to keep, if there was a choice
+  scenes: List<ScenePosition>,  // in order
+  pages: Set<Size> = Set(),     // those that the scenes were chosen to keep, if there was a choice
 }
 
 // `old_numbers` are those of the issued scenes and notices. `trial_text` is the draft as it would
